@@ -1,0 +1,147 @@
+// An adaptive binary range coder. It learns the odds of each kind of decision as it goes, so an
+// answer that's nearly always the same, such as "nothing changed", costs a tiny part of a bit.
+
+const full_range = 1 << 32
+const least_range = 1 << 24
+const odds_bits = 16
+const max_plain_bits = 16
+const max_number_bits = 32
+
+// Bytes that no encoder would have written.
+pub data Malformed {}
+
+// The chance that a decision is false, out of 65,536. It moves quickly at first, and then settles.
+pub type Odds { of_false: u16 = 1 << 15, seen: u8 = 0 }
+
+pub fn Odds.new() -> Odds { Odds {} }
+
+// Returns the part of a range that stands for false.
+fn Odds.share(self, range: Int) -> Int { (range * @of_false) >> odds_bits }
+
+inline fn Odds.learn(edit self, decision: Bool) {
+  if @seen < 32 { @seen += 1 }
+  inertia = u32(@seen).bit_width()
+  if decision { @of_false -= @of_false >> inertia } else { @of_false += ~@of_false >> inertia }
+}
+
+// The odds for one kind of number. A number is coded as its width in unary, which is learned, and
+// then its remaining bits and its sign, which aren't.
+pub type NumberOdds { is_wider: [Odds; max_number_bits] }
+
+pub fn NumberOdds.new() -> NumberOdds { NumberOdds { is_wider: [Odds {}; max_number_bits] } }
+
+// How many of a number's low bits are too random to be worth learning.
+pub type PlainBits = Int where 0 <= it <= max_plain_bits
+
+pub type Encoder { bytes: List<u8> = [], low: Int = 0, range: Int = full_range }
+
+pub fn Encoder.new() -> Encoder { Encoder {} }
+
+pub inline fn Encoder.put(edit self, edit odds: Odds, decision: Bool) {
+  share = odds.share(@range)
+  if decision { @narrow(share, @range - share) } else { @narrow(0, share) }
+  odds.learn(decision)
+}
+
+pub fn Encoder.put_unsigned(edit self, edit odds: NumberOdds, number: Int) {
+  require 0 <= number < 1 << max_number_bits
+
+  width = u64(number).bit_width()
+  for i in 0..min(width + 1, max_number_bits) { @put(edit odds.is_wider[i], i < width) }
+  for at in 0..width - 1 by max_plain_bits {
+    @put_plain(number >> at, min(width - 1 - at, max_plain_bits))
+  }
+}
+
+pub fn Encoder.put_signed(edit self, edit odds: NumberOdds, number: Int, plain: PlainBits = 0) {
+  @put_unsigned(edit odds, number.abs() >> plain)
+  if plain > 0 { @put_plain(number.abs(), plain) }
+  if number != 0 { @put_plain(Int(number < 0), 1) }
+}
+
+pub fn Encoder.finish(take self) -> List<u8> {
+  for _ in 0..4 { @shift_out() }
+  @bytes
+}
+
+// Writes a number's lowest bits, each at even odds.
+inline fn Encoder.put_plain(edit self, number: Int, count: PlainBits) {
+  share = @range >> count
+  @narrow((number & ((1 << count) - 1)) * share, share)
+}
+
+inline fn Encoder.narrow(edit self, skipped: Int, kept: Int) {
+  @low += skipped
+  @range = kept
+  while @range < least_range {
+    @shift_out()
+    @range <<= 8
+  }
+}
+
+// Writes the top byte of `low`, after carrying any overflow into the bytes before it.
+fn Encoder.shift_out(edit self) {
+  if @low >= full_range {
+    for i in reverse 0..@bytes.size {
+      @bytes[i] = @bytes[i] +% 1
+      if @bytes[i] != 0 { break }
+    }
+  }
+
+  @bytes.push(u8.wrap(@low >> 24))
+  @low = (@low % least_range) << 8
+}
+
+// `offset` is how far the coded value is above the encoder's `low`. It's always below `range`.
+pub type Decoder { bytes: [u8], position: Size, offset: Int, range: Int = full_range }
+
+pub fn Decoder.new(bytes: [u8]) -> Decoder {
+  offset = bytes.be32(0) else fail Malformed {}
+  Decoder { bytes, position: 4, offset }
+}
+
+pub inline fn Decoder.get(edit self, edit odds: Odds) -> Bool {
+  share = odds.share(@range)
+  decision = @offset >= share
+  if decision { @narrow(share, @range - share) } else { @narrow(0, share) }
+  odds.learn(decision)
+  decision
+}
+
+pub fn Decoder.get_unsigned(edit self, edit odds: NumberOdds) -> Int {
+  var width = 0
+  while width < max_number_bits and @get(edit odds.is_wider[width]) { width += 1 }
+  var number = (1 << width) >> 1
+  for at in 0..width - 1 by max_plain_bits {
+    number |= @get_plain(min(width - 1 - at, max_plain_bits)) << at
+  }
+
+  number
+}
+
+pub fn Decoder.get_signed(edit self, edit odds: NumberOdds, plain: PlainBits = 0) -> Int {
+  var magnitude = @get_unsigned(edit odds) << plain
+  if plain > 0 { magnitude |= @get_plain(plain) }
+  if magnitude == 0 { 0 } else { magnitude * (1 - 2 * @get_plain(1)) }
+}
+
+pub fn Decoder.is_at_end(self) -> Bool { @position == @bytes.size }
+
+inline fn Decoder.get_plain(edit self, count: PlainBits) -> Int {
+  share = @range >> count
+  number = @offset / share
+  if number >= 1 << count { fail Malformed {} }
+  @narrow(number * share, share)
+  number
+}
+
+inline fn Decoder.narrow(edit self, skipped: Int, kept: Int) {
+  @offset -= skipped
+  @range = kept
+  while @range < least_range {
+    byte = @bytes.get(@position) else fail Malformed {}
+    @position += 1
+    @offset = (@offset << 8) | byte
+    @range <<= 8
+  }
+}
