@@ -93,7 +93,7 @@ fn Encoder.shift_out(edit self) {
 }
 
 // `offset` is how far the coded value is above the encoder's `low`. It's always below `range`.
-pub type Decoder { bytes: [u8], position: Size, offset: Int, range: Int = full_range }
+pub type Decoder { bytes: [u8], pub readonly position: Size, offset: Int, range: Int = full_range }
 
 pub fn Decoder.new(bytes: [u8]) -> Decoder {
   offset = bytes.be32(0) else fail Malformed {}

@@ -1,0 +1,98 @@
+// A segment is a stretch of the recording that's coded with no knowledge of the others, so that all
+// cores can work at once. It's a series of blocks, each with changes to the model and then
+// corrections to what the model predicts.
+import ./changes { ChangeCoder, Changes }
+import ./corrections { CorrectionCoder }
+import ./model { Model }
+import ./range_coder { Decoder, Encoder, Malformed }
+import ./samples { is_faithful, is_within, wire_count }
+import ./settings { Rate, Settings }
+import ./tracker { Tracker }
+import ./wheel { BlockBits }
+
+pub const max_frames = 1 << 18
+pub type FrameCount = Int where 1 <= it <= max_frames
+
+pub data Segment { frames: FrameCount, payload: List<u8> }
+
+// What happened in a block, and how many bytes it took.
+pub data BlockLog {
+  frames: Size,
+  bytes: Size,
+  changes: Changes,
+  is_corrected: Bool,
+  is_locked: Bool,
+}
+
+pub data Encoded { segment: Segment, log: List<BlockLog> }
+pub data Decoded { samples: List<i16>, log: List<BlockLog> }
+
+// Each segment is decoded and compared with the samples before it's returned, so that a bug stops
+// the run while the user still has the original.
+pub fn encode(samples: [i16], settings: Settings) -> Encoded {
+  require samples.size % wire_count == 0, 0 < samples.size <= max_frames * wire_count
+
+  claim is_faithful(decode(result.segment, settings).samples, samples, settings.tolerance)
+
+  segment = Segment { frames: samples.size / wire_count, payload: write_blocks(samples, settings) }
+  decoded = decode(segment, settings) catch Malformed {} { panic("a new segment can't be decoded") }
+  if not is_within(decoded.samples, samples, settings.tolerance) {
+    panic("a new segment isn't within the chosen error")
+  }
+
+  Encoded { segment, log: decoded.log }
+}
+
+pub fn decode(segment: Segment, settings: Settings) -> Decoded {
+  claim if succeeds { result.samples.size == 3 * segment.frames }
+
+  block_bits = block_bits_for(settings.rate)
+  var decoder = Decoder(segment.payload), model = Model()
+  var change_coder = ChangeCoder(), correction_coder = CorrectionCoder(settings.tolerance)
+  var samples = List.filled(segment.frames * wire_count, i16(0)), log = List<BlockLog>()
+  for start in 0..samples.size by wire_count << block_bits {
+    edit block = samples[start..min(start + (wire_count << block_bits), samples.size)]
+    frames = block.size / wire_count
+    first_byte = decoder.position
+
+    changes = change_coder.read(edit decoder)
+    model.apply(changes, block_bits)
+    model.predict(edit block)
+    is_corrected = correction_coder.read(edit decoder, edit block)
+
+    bytes = decoder.position - first_byte
+    log.push(BlockLog { frames, bytes, changes, is_corrected, is_locked: model is :locked(_, _) })
+    model.advance(frames)
+  }
+
+  if not decoder.is_at_end() { fail Malformed {} }
+  Decoded { samples, log }
+}
+
+fn write_blocks(samples: [i16], settings: Settings) -> List<u8> {
+  block_bits = block_bits_for(settings.rate)
+  var encoder = Encoder(), model = Model(), tracker = Tracker(settings.tolerance)
+  var change_coder = ChangeCoder(), correction_coder = CorrectionCoder(settings.tolerance)
+  var predicted = List.filled(wire_count << block_bits, i16(0))
+  for block in samples.chunks(wire_count << block_bits) {
+    predicted.truncate(block.size)
+    model.predict(edit predicted)
+
+    // Nothing is changed for as long as the model is good enough.
+    is_steady = is_within(predicted, block, settings.tolerance)
+    changes = if is_steady { Changes {} } else { tracker.propose(model, block) }
+    if not changes.is_empty() {
+      model.apply(changes, block_bits) catch Malformed {} { panic("only a wheel is ever steered") }
+      model.predict(edit predicted)
+    }
+
+    change_coder.write(edit encoder, changes)
+    correction_coder.write(edit encoder, block, predicted)
+    model.advance(block.size / wire_count)
+  }
+
+  encoder.finish()
+}
+
+// At any usual rate a block lasts from 1/16 to 1/8 of a second, which is a few turns of the wheel.
+fn block_bits_for(rate: Rate) -> BlockBits { u64(rate / 16).bit_width().clamp(6, 16) }
