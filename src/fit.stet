@@ -1,0 +1,241 @@
+// Fits a wheel and its shape to one block, in fixed point. It looks at the misses, which are what's
+// left of the samples after the prediction, from a frame that rotates with the wheel. Noise
+// averages out there, while a slip of the wheel or an error in a term stands still and can be read
+// off.
+import ./angles { Angle, cosine, cosine_bits, direction, nearest_spoke, sine }
+import ./changes { Changes, TermChange }
+import ./samples { wire_count }
+import ./settings { Tolerance }
+import ./shape { Axis, Order, Sequence, Shape, Term, max_order, size_term }
+import ./wheel { Motion, Steer, Wheel }
+
+const max_rounds = 10
+
+// A measurement has to be this many times its standard error before it's believed.
+const confidence = 4
+
+// `energy` is the sum of the squares of the misses. `noise` is the energy that was left when every
+// term was last tried, so it's the part that no change can be expected to remove.
+pub type Fit {
+  block: [i16],
+  tolerance: Tolerance,
+  pub readonly wheel: Wheel,
+  shape: Shape,
+  predicted: List<i16>,
+  energy: Int,
+  pub readonly noise: Int,
+  steered: Steer = Steer {},
+  terms: List<TermChange> = [],
+}
+
+pub fn Fit.new(
+  block: [i16],
+  take wheel: Wheel,
+  take shape: Shape,
+  tolerance: Tolerance,
+  noise: Int,
+) -> Fit {
+  predicted = List.filled(block.size, i16(0))
+  var fit = Fit { block, tolerance, wheel, shape, predicted, energy: 0, noise }
+  fit.redraw()
+  fit
+}
+
+// Returns all that has been changed since the fit began.
+pub fn Fit.changes(self) -> Changes {
+  Changes { steer: @steered, terms: @terms.sorted_by(change => change.term.index()) }
+}
+
+// Whether the wheel describes the block: the misses have under an eighth of the wheel's energy.
+// Voltages that the logger clips flat can drive the size up without end, and past what a shape can
+// draw.
+pub fn Fit.holds(self) -> Bool { @size() < 1 << 16 and 8 * @energy < @wheel_energy() }
+
+// Makes the likeliest and cheapest changes first, and stops once only noise is left.
+// `coasted` is how many frames the wheel has run since it was last steered.
+pub fn Fit.settle(edit self, coasted: Size) {
+  for round in 0..max_rounds {
+    @steer(if round == 0 { coasted } else { 0 })
+    if @is_down_to_noise() { return }
+    if @reshape(0, 1) { continue }
+
+    is_hopeless = @energy > @wheel_energy()
+    if is_hopeless or not @reshape(2, max_order) { break }
+  }
+
+  @noise = @energy
+}
+
+fn Fit.frames(self) -> Size { @block.size / wire_count }
+fn Fit.size(self) -> Int { @shape.value(size_term) }
+fn Fit.wheel_energy(self) -> Int { max(@size(), 0).pow(2) * @block.size / 2 }
+
+// An error of this many counts isn't worth a change.
+fn Fit.slack(self) -> Int { @tolerance / 16 }
+
+// Energy far below the noise means that a disturbance has passed, so the shape is fitted again.
+fn Fit.is_down_to_noise(self) -> Bool {
+  (@energy - @noise).abs() <= @noise / 6 + 2 * @slack().pow(2) * @block.size
+}
+
+// How far off a term's measurement is likely to be, in sixteenths of a count, if this energy is
+// noise.
+fn Fit.standard_error(self, energy: Int) -> Int { (2 * 256 * energy).isqrt() / @block.size }
+
+// A measurement of no more than this many counts is ignored.
+fn Fit.threshold(self) -> Int { max(@slack(), confidence * @standard_error(@energy) / 16) }
+
+// Returns the slip that moves a voltage by this many sixteenths of a count. The size must be
+// positive.
+fn Fit.angle_of(self, sixteenths: Int) -> Angle { direction(16 * @size(), sixteenths).abs() }
+
+// Compares the wheel with the voltages in each half of the block, and steers it to match.
+fn Fit.steer(edit self, coasted: Size) {
+  half = @frames() / 2
+  early = @slip(0, half)
+  late = @slip(half, half)
+  if @size() > 0 {
+    least = @angle_of(16 * @threshold())
+    if -least <= early <= least and -least <= late <= least { return }
+  }
+
+  slip = early +% (late -% early) / 2
+  var speed = (late -% early) / half, acceleration = 0
+  if coasted > 0 {
+    // One block gives a noisy speed. The slip that built up while coasting gives a steadier one,
+    // which is trusted as far as the noise could explain the difference.
+    doubt = @angle_of(8 * @standard_error(min(@noise, @energy))) / @frames()
+    speed = (slip / coasted * 3 / 2).clamp(speed - doubt, speed + doubt)
+    acceleration = speed / coasted * 3 / 4
+  }
+
+  @steer_middle_by(Motion { angle: slip, speed, acceleration })
+}
+
+// Returns how far the voltages are ahead of the wheel, over some of the block's frames.
+fn Fit.slip(self, first: Size, frames: Size) -> Angle {
+  view = @view(1, first, frames)
+  direction(@size() + view.amount(size_term), view.amount(Term { ..size_term, axis: :across }))
+}
+
+// A steer takes effect at the start of the block, so this works back from the middle. Each number
+// makes up for the rounding of the one before.
+fn Fit.steer_middle_by(edit self, wanted: Motion) {
+  notch = @wheel.notch
+  frames = @frames()
+  acceleration = rounded_div(wanted.acceleration, notch.acceleration)
+  speed_gained = acceleration * notch.acceleration * (frames / 2)
+  speed = rounded_div(wanted.speed - speed_gained, notch.speed)
+  angle_gained = (speed * notch.speed) *% (frames / 2) +% speed_gained *% (frames / 3)
+  angle = rounded_div(wanted.angle -% angle_gained, notch.angle)
+
+  steer = Steer { angle: i32(angle), speed: i32(speed), acceleration: i32(acceleration) }
+  @wheel.steer(steer)
+  @steered = @steered.plus(steer)
+  @redraw()
+}
+
+// Changes each term of these orders that's clearly wrong. Returns whether there were any.
+fn Fit.reshape(edit self, lowest: Order, highest: Order) -> Bool {
+  var has_changed = false
+  for order in lowest..=highest {
+    wrong = @wrong_terms(order)
+    if wrong.is_empty() { continue }
+
+    for change in wrong { @change_term(change) }
+    @redraw()
+    has_changed = true
+  }
+
+  has_changed
+}
+
+fn Fit.wrong_terms(self, order: Order) -> List<TermChange> {
+  view = @view(order, 0, @frames())
+  threshold = @threshold()
+  var wrong = List<TermChange>()
+  for sequence in Sequence.all {
+    for axis in Axis.all {
+      term = Term { order, sequence, axis }
+      amount = view.amount(term)
+      if amount.abs() > threshold and not is_redundant(term) {
+        wrong.push(TermChange { term, amount: i32(amount) })
+      }
+    }
+  }
+
+  wrong
+}
+
+// A constant is the same backward as forward, and the wheel's own angle is set by steering.
+fn is_redundant(term: Term) -> Bool {
+  (term.order == 0 and term.sequence == :backward) or term == Term { ..size_term, axis: :across }
+}
+
+fn Fit.change_term(edit self, change: TermChange) {
+  @shape.add(change.term, change.amount)
+  if edit @terms.first_where(earlier => earlier.term == change.term) is some(earlier) {
+    earlier.amount += change.amount
+  } else {
+    @terms.push(change)
+  }
+}
+
+fn Fit.redraw(edit self) {
+  @shape.draw(@wheel.motion, edit @predicted)
+  @energy = energy_between(@block, @predicted)
+}
+
+simd fn energy_between(block: [i16], predicted: [i16]) -> Int {
+  require block.size == predicted.size, block.size < 1 << 20
+
+  var energy = 0
+  for i, sample in block {
+    miss = i32(sample) - i32(predicted[i])
+    energy += Int(miss) * Int(miss)
+  }
+
+  energy
+}
+
+// The misses as seen from the frame that rotates with one order: each wire's sum of misses times
+// the cosine of that frame's angle, and times its sine.
+type View { frames: Size, cosines: [Int; wire_count], sines: [Int; wire_count] }
+
+fn Fit.view(self, order: Order, first: Size, frames: Size) -> View {
+  var view = View { frames, cosines: [0; wire_count], sines: [0; wire_count] }
+  var wheel = copy @wheel
+  wheel.advance(first)
+  var motion = copy wheel.motion
+  for frame in first..first + frames {
+    spoke = nearest_spoke(motion.tick() *% order)
+    for wire in 0..wire_count {
+      miss = Int(@block[frame * wire_count + wire]) - @predicted[frame * wire_count + wire]
+      view.cosines[wire] += miss * cosine(spoke)
+      view.sines[wire] += miss * sine(spoke)
+    }
+  }
+
+  view
+}
+
+// Returns how many counts of a term there are in the misses. The term has to be of the view's
+// order.
+fn View.amount(self, term: Term) -> Int {
+  var sum = 0
+  for wire in 0..wire_count {
+    lead = term.lead(wire)
+    sum += (@cosines[wire] >> cosine_bits) * cosine(lead)
+      - (@sines[wire] >> cosine_bits) * sine(lead)
+  }
+
+  // The mean square of a wave is a half, unless it's a constant.
+  gain = if term.order == 0 { 1 } else { 2 }
+  rounded_div(gain * sum, (@frames * wire_count) << cosine_bits)
+}
+
+fn rounded_div(number: Int, divisor: Int) -> Int {
+  require divisor > 0
+
+  number.floor_div(divisor) + Int(2 * number.floor_mod(divisor) >= divisor)
+}
