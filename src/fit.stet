@@ -139,6 +139,7 @@ fn Fit.steer_middle_by(edit self, wanted: Motion) {
 fn Fit.reshape(edit self, lowest: Order, highest: Order) -> Bool {
   var has_changed = false
   for order in lowest..=highest {
+    if @is_aliased(order) { break }
     wrong = @wrong_terms(order)
     if wrong.is_empty() { continue }
 
@@ -148,6 +149,11 @@ fn Fit.reshape(edit self, lowest: Order, highest: Order) -> Bool {
   }
 
   has_changed
+}
+
+// A ripple that makes half a turn or more between two frames looks like a slower one.
+fn Fit.is_aliased(self, order: Order) -> Bool {
+  order * (@wheel.motion.speed >> 32).abs() >= 1 << 31
 }
 
 fn Fit.wrong_terms(self, order: Order) -> List<TermChange> {

@@ -71,16 +71,16 @@ pub fn decode(segment: Segment, settings: Settings) -> Decoded {
 
 fn write_blocks(samples: [i16], settings: Settings) -> List<u8> {
   block_bits = block_bits_for(settings.rate)
-  var encoder = Encoder(), model = Model(), tracker = Tracker(settings.tolerance)
+  var encoder = Encoder(), model = Model(), tracker = Tracker(settings.tolerance, block_bits)
   var change_coder = ChangeCoder(), correction_coder = CorrectionCoder(settings.tolerance)
-  var predicted = List.filled(wire_count << block_bits, i16(0))
+  var predicted = List.filled(wire_count << block_bits, i16(0)), frame = 0
   for block in samples.chunks(wire_count << block_bits) {
     predicted.truncate(block.size)
     model.predict(edit predicted)
 
     // Nothing is changed for as long as the model is good enough.
     is_steady = is_within(predicted, block, settings.tolerance)
-    changes = if is_steady { Changes {} } else { tracker.propose(model, block) }
+    changes = if is_steady { Changes {} } else { tracker.propose(model, block, frame) }
     if not changes.is_empty() {
       model.apply(changes, block_bits) catch Malformed {} { panic("only a wheel is ever steered") }
       model.predict(edit predicted)
@@ -89,6 +89,7 @@ fn write_blocks(samples: [i16], settings: Settings) -> List<u8> {
     change_coder.write(edit encoder, changes)
     correction_coder.write(edit encoder, block, predicted)
     model.advance(block.size / wire_count)
+    frame += block.size / wire_count
   }
 
   encoder.finish()

@@ -1,18 +1,108 @@
 // Decides how to change the model when it no longer fits. The tracker only proposes: corrections
 // make up whatever it gets wrong, so a poor choice here costs bytes and never accuracy.
+import ./angles { quarter_turn }
 import ./changes { Changes, Levels }
+import ./fit { Fit }
 import ./model { Model }
 import ./samples { wire_count }
 import ./settings { Tolerance }
+import ./shape { Shape }
+import ./wheel { BlockBits, Precision, Steer, Wheel }
 
-pub type Tracker { tolerance: Tolerance }
+// The quarter turns that a wheel may make in a block and still be tracked. With less than a whole
+// turn, its terms can't be told apart. The upper limit keeps a steer within 32 bits.
+const fewest_quarters = 4
+const most_quarters = 256
 
-pub fn Tracker.new(tolerance: Tolerance) -> Tracker { Tracker { tolerance } }
+// `steered_at` is the frame of the last steer, and `noise` is what the last fit couldn't explain.
+pub type Tracker {
+  tolerance: Tolerance,
+  block_bits: BlockBits,
+  steered_at: Size = 0,
+  noise: Int = 0,
+}
 
-pub fn Tracker.propose(edit self, model: Model, block: [i16]) -> Changes {
-  spread = Spread.of(block)
-  if model is :direct(levels) and spread.is_centered_on(levels, @tolerance) { return Changes {} }
-  Changes { switch: :to_direct(spread.means) }
+pub fn Tracker.new(tolerance: Tolerance, block_bits: BlockBits) -> Tracker {
+  Tracker { tolerance, block_bits }
+}
+
+// `frame` is where the block starts in its segment.
+pub fn Tracker.propose(edit self, model: Model, block: [i16], frame: Size) -> Changes {
+  // A short block is the last, so no change could pay for itself.
+  if block.size < wire_count << @block_bits { return Changes {} }
+
+  match model {
+    :locked(wheel, shape) => @follow(wheel, shape, block, frame) else Spread.of(block).to_direct()
+    :direct(levels) => {
+      spread = Spread.of(block)
+      if @lock(spread, block, frame) is some(changes) { return changes }
+      if spread.is_centered_on(levels, @tolerance) { Changes {} } else { spread.to_direct() }
+    }
+  }
+}
+
+// Returns none if tracking is lost.
+fn Tracker.follow(edit self, wheel: Wheel, shape: Shape, block: [i16], frame: Size) -> Changes? {
+  var fit = Fit(block, wheel, shape, @tolerance, @noise)
+  fit.settle(coasted: frame - @steered_at)
+  @accept(fit, frame)
+}
+
+// Looks for a wheel, starting from a rough count of its turns. Returns none if there isn't one.
+fn Tracker.lock(edit self, spread: Spread, block: [i16], frame: Size) -> Changes? {
+  if spread.reach <= @tolerance { return none }
+  quarters = count_quarter_turns(block, spread.means)
+  if not can_track(quarters) { return none }
+
+  precision = precision_for(spread.reach, @tolerance)
+  var wheel = Wheel(precision, @block_bits)
+  spin_up = Steer { speed: i32(quarters * ((quarter_turn >> @block_bits) / wheel.notch.speed)) }
+  wheel.steer(spin_up)
+
+  var fit = Fit(block, wheel, Shape(), @tolerance, noise: 0)
+  fit.settle(coasted: 0)
+  changes = try @accept(fit, frame)
+  Changes { switch: :to_wheel(precision), steer: spin_up.plus(changes.steer), terms: changes.terms }
+}
+
+fn Tracker.accept(edit self, fit: Fit, frame: Size) -> Changes? {
+  quarters = fit.wheel.motion.speed / (quarter_turn >> @block_bits)
+  if not fit.holds() or not can_track(quarters) { return none }
+
+  changes = fit.changes()
+  if changes.has_steer() { @steered_at = frame }
+  @noise = fit.noise
+  changes
+}
+
+fn can_track(quarters: Int) -> Bool { fewest_quarters <= quarters.abs() <= most_quarters }
+
+// Chooses a notch that moves a voltage by at most about a third of the tolerance.
+fn precision_for(size: Int, tolerance: Tolerance) -> Precision {
+  max(u64(16 * size / (tolerance + 1)).bit_width(), 6)
+}
+
+// Places each frame on a plane (the Clarke transform), and counts its moves from one quadrant to
+// the next. Moves backward count as negative, so jitter cancels out, and swapped wires are tracked
+// too.
+fn count_quarter_turns(block: [i16], means: Levels) -> Int {
+  var quarters = 0, last = quadrant(block, means)
+  for frame in block.chunks(wire_count) {
+    next = quadrant(frame, means)
+    quarters += [0, 1, 0, -1][(next - last) & 3]
+    last = next
+  }
+
+  quarters
+}
+
+inline fn quadrant(frame: [i16], means: Levels) -> Int {
+  a = Int(frame[0]) - means[0]
+  b = Int(frame[1]) - means[1]
+  c = Int(frame[2]) - means[2]
+  is_left = 2 * a < b + c
+  is_below = b < c
+  2 * Int(is_below) + Int(is_left != is_below)
 }
 
 // Each wire's mean in a block, and the furthest that any sample is from its wire's mean.
@@ -35,6 +125,8 @@ fn Spread.of(block: [i16]) -> Spread {
 
   spread
 }
+
+fn Spread.to_direct(self) -> Changes { Changes { switch: :to_direct(@means) } }
 
 // Whether moving the levels to the means would gain too little to pay for itself.
 fn Spread.is_centered_on(self, levels: Levels, tolerance: Tolerance) -> Bool {

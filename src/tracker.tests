@@ -1,0 +1,96 @@
+// The tracker can only be wrong by wasting bytes, so these tests look at what a segment contains.
+import ./generator { Generator, Running }
+import ./segment { BlockLog, Encoded, encode }
+import ./settings { Rate, Settings }
+
+const healthy = Running {
+  peaks: [16_260.0, 16_000.0, 16_400.0],
+  third: 0.03,
+  fifth: 0.02,
+  noise: 8.0,
+}
+
+// At the default rate, a block has 64 frames and lasts 0.08 seconds.
+fn coded(running_at: fn(F64) -> Running, frames: Size, rate: Rate = 800) -> Encoded {
+  var generator = Generator(rate)
+  encode(generator.record(frames, running_at), Settings { rate, scale: 0.02, tolerance: 100 })
+}
+
+// Returns a letter for each block: w for the wheel alone, c for it with corrections, d for direct.
+fn modes(encoded: Encoded) -> Text { encoded.log.map(mode).join("") }
+
+fn mode(block: BlockLog) -> Text {
+  if not block.is_locked { "d" } else if block.is_corrected { "c" } else { "w" }
+}
+
+test "steady running costs almost nothing" {
+  encoded = coded(_ => Running { ..healthy, hertz: 50.013 }, frames: 100 * 64)
+  expect modes(encoded) == "w".repeat(100)
+  expect encoded.segment.payload.size <= 60
+}
+
+test "a changing speed is followed by steering alone" {
+  encoded = coded(time => Running { ..healthy, hertz: 50.0 + 0.3 * time.sin() }, frames: 60 * 64)
+  expect modes(encoded) == "w".repeat(60)
+  expect encoded.log[1..].all(block => block.changes.terms.is_empty())
+  expect encoded.log.count(block => block.changes.has_steer()) < encoded.log.size / 2
+}
+
+test "it locks at once, at any usual speed and rate, and in either direction" {
+  hertz = each(20.0, 50.0, 60.0, 95.0, -50.0)
+  (rate, block) = each((1_000, 64), (3_200, 256), (10_000, 1_024))
+  expect modes(coded(_ => Running { ..healthy, hertz }, frames: 2 * block, rate: rate)) == "ww"
+}
+
+test "a change of size, imbalance or ripple is recorded once, when it happens" {
+  (changed, order) = each(
+    (Running { ..healthy, third: 0.0, fifth: 0.0, peaks: [15_000.0, 14_740.0, 15_140.0] }, 1),
+    (Running { ..healthy, peaks: [16_260.0, 0.0, 16_400.0] }, 1),
+    (Running { ..healthy, seventh: 0.04 }, 7),
+  )
+  encoded = coded(time => if time < 0.3999 { healthy } else { changed }, frames: 10 * 64)
+  expect modes(encoded) == "w".repeat(10)
+  expect encoded.log[5].changes.terms.any(change => change.term.order == order)
+  for i, block in encoded.log { expect block.changes.terms.is_empty() == (i != 0 and i != 5) }
+}
+
+test "when tracking is lost, samples are coded directly until it locks again" {
+  noise = each(0.0, 8.0, 6_000.0)
+  gone = Running { peaks: [0.0; 3], noise }
+  encoded = coded(time => if 0.2399 < time < 0.5599 { gone } else { healthy }, frames: 10 * 64)
+  expect modes(encoded) == "wwwddddwww"
+}
+
+test "a generator that runs down is tracked until it's too slow" {
+  encoded = coded(time => Running { hertz: 20.0 - 5.0 * time }, frames: 50 * 64)
+
+  // A block holds less than a turn from 12.5 Hz down, which is in block 18. After that the
+  // wheel only runs on for as long as it needs no help.
+  expect encoded.log[..18].all(block => block.is_locked)
+  for block in encoded.log[20..] {
+    if block.is_locked { expect block.changes.is_empty() and not block.is_corrected }
+  }
+
+  expect modes(encoded).ends_with("d".repeat(20))
+}
+
+type Spell { hertz: i8, peaks: [u16; 3], fifth: i8, offset: i16, noise: u8, frames: u8 }
+
+// These clip, stall, reverse and jump. `encode` panics if it can't keep its promise.
+test "no behavior of the generator breaks the coder" (spells: [Spell; 3], tolerance: u8) {
+  var generator = Generator(500), samples: List<i16> = [0, 0, 0]
+  for spell in spells {
+    running = Running {
+      hertz: F64(spell.hertz) + 50.0,
+      peaks: [F64(spell.peaks[0]) * 4.0, F64(spell.peaks[1]), F64(spell.peaks[2])],
+      fifth: F64(spell.fifth) / 128.0,
+      offsets: [F64(spell.offset), 0.0, 0.0],
+      noise: F64(spell.noise),
+    }
+
+    samples.append(generator.record(Int(spell.frames) / 2 + 40, _ => running))
+  }
+
+  encoded = encode(samples, Settings { rate: 500, scale: 1, tolerance })
+  expect encoded.log.sum(block => block.frames) == samples.size / 3
+}
