@@ -1,0 +1,53 @@
+import system { FakeDisk }
+
+with Fs, Disk, FileInfo, FileControl = FakeDisk.new()
+
+const usual = Settings { rate: 3_200, scale: 0.02, tolerance: 100 }
+
+const two_segments: List<Segment> = [
+  Segment { frames: 5, payload: [1, 2, 3] },
+  Segment { frames: 7, payload: [4] },
+]
+
+fn parts_of(settings: Settings, segments: [Segment]) -> List<List<u8>> {
+  var writer = FileWriter()
+  var parts: List<List<u8>> = [writer.header(settings)]
+  for segment in segments { parts.push(writer.segment(segment)) }
+  parts + [writer.end()]
+}
+
+fn read_back(file: [u8]) -> (Settings, List<Segment>) {
+  Fs.files["coded"] = copy file
+  var reader = FileReader(io.reader("coded")), segments = List<Segment>()
+  while reader.next() is some(segment) { segments.push(segment) }
+  (reader.settings, segments)
+}
+
+test "a file is read back as it was written" (settings: Settings, segments: List<Segment>) {
+  expect read_back(parts_of(settings, segments).flatten()) == (settings, segments)
+}
+
+test "every flipped bit and every cut is refused" {
+  file = parts_of(usual, two_segments).flatten()
+  for at in 0..file.size {
+    expect read_back(file[..at]) fails BadFile(_)
+    for bit in 0..8 {
+      var flipped = copy file
+      flipped[at] ^= u8(1) << bit
+      expect read_back(flipped) fails BadFile(_)
+    }
+  }
+}
+
+test "segments that are missing, repeated or swapped are refused" {
+  parts = parts_of(usual, two_segments)
+  order = each("023", "013", "01123", "0213")
+  file = order.bytes.flat_map(digit => parts[digit - '0'])
+  expect read_back(file) fails BadFile(:damaged(:corrupt, _, _))
+}
+
+test "a failure says how much came before it" {
+  file = parts_of(usual, two_segments).flatten()
+  expect read_back(file[..file.size - 13]) fails BadFile(:damaged(:cut_short, 5, 3_200))
+  expect read_back(file + [0]) fails BadFile(:damaged(:extra_bytes, 12, 3_200))
+}
