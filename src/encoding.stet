@@ -1,0 +1,64 @@
+// Codes a whole recording as it's read, on all cores, in memory that doesn't grow with its length.
+import cores
+import io
+import ./file_format { FileWriter }
+import ./samples { frame_bytes }
+import ./segment { Encoded, FrameCount }
+import ./settings { Settings }
+
+// Coded segments are written out this many at a time.
+const batch_size = 64
+
+// The recording ends with this many bytes of a frame.
+pub data PartialFrame { bytes: Size }
+
+// Passes the coded file to `write`, a part at a time.
+pub fn encode(
+  take input: io.Reader,
+  settings: Settings,
+  segment_frames: FrameCount = segment.max_frames,
+  write: fn([u8]) fails io.Error,
+) {
+  var file = FileWriter()
+  var source = Source { input, segment_bytes: segment_frames * frame_bytes }
+  write(file.header(settings))
+  loop {
+    (batch, rest) = encode_batch(source, settings)
+    source = rest
+    for encoded in batch { write(file.segment(encoded.segment)) }
+    if batch.size < batch_size { break }
+  }
+
+  write(file.end())
+}
+
+fn encode_batch(take source: Source, settings: Settings) -> (List<Encoded>, Source) {
+  source.left_in_batch = batch_size
+  cores.fold_stream(
+    source,
+    Source.next,
+    :in_order,
+    List<Encoded>(),
+    raw => segment.encode(samples.from_bytes(raw), settings),
+    (edit batch, take encoded) => batch.push(encoded),
+  )
+}
+
+type Source { input: io.Reader, segment_bytes: Size, left_in_batch: Size = 0 }
+
+// Returns the bytes of the next segment, or none at the end of the batch or of the recording.
+fn Source.next(edit self) -> List<u8>? {
+  if @left_in_batch == 0 { return none }
+  @left_in_batch -= 1
+
+  var raw = List<u8>()
+  raw.reserve(@segment_bytes)
+  while raw.size < @segment_bytes and @input.fill(1) > 0 {
+    count = min(@input.buffered().size, @segment_bytes - raw.size)
+    raw.extend(@input.buffered()[..count])
+    @input.skip(count)
+  }
+
+  if raw.size % frame_bytes != 0 { fail PartialFrame { bytes: raw.size % frame_bytes } }
+  if raw.is_empty() { none } else { raw }
+}
