@@ -2,7 +2,8 @@
 import cli
 import io
 import system
-import ./decoding
+import ./decoding { Format, PastTheEnd, Span }
+import ./elapsed { Elapsed }
 import ./encoding { PartialFrame }
 import ./file_format { BadFile, Damage, FileReader }
 import ./settings { Rate, Scale, Settings, Volts, tolerance_for }
@@ -26,7 +27,15 @@ data Encode {
 data Decode {
   input: cli.FileOrDash,   // the coded file
   output: cli.FileOrDash,  // the recording to write
+  from: Elapsed?,          // start at this time, as in 26:01:30.5
+  to: Elapsed?,            // stop just before this time
+  csv: Bool,               // write seconds and volts as text
   force: Bool,             // replace the output if it exists
+} where is_in_order(from, to), "--from has to be before --to"
+
+fn is_in_order(from: Elapsed?, to: Elapsed?) -> Bool {
+  (some(first), some(last)) = (from, to) else return true
+  first.milliseconds < last.milliseconds
 }
 
 type VoltageError = Volts where it >= 0, "can't be negative"
@@ -41,7 +50,9 @@ Encode is cli.Cli {
   error as "--error VOLTS"
 }
 
-Decode is cli.Cli { input as "CODED", output as "RECORDING" }
+Decode is cli.Cli {
+  input as "CODED", output as "RECORDING", from as "--from TIME", to as "--to TIME"
+}
 
 type BadOutput = is_the_input | exists
 
@@ -53,6 +64,7 @@ fn main() -> u8 {
       BadFile(bad) => describe(bad)
       BadOutput(:is_the_input) => "the output is the same file as the input"
       BadOutput(:exists) => "the output already exists; use --force to replace it"
+      PastTheEnd(past) => "the recording ends at {past.length}, so --from is too late"
       PartialFrame(partial) => "the recording ends with {partial.bytes} of a frame's 6 bytes"
     }
 
@@ -81,7 +93,9 @@ fn encode(options: Encode) {
 fn decode(options: Decode) {
   check_output(options.input.path(), options.output.path(), options.force)
   var file = FileReader(io.reader_or_stdin(options.input.path()))
-  io.save_or_print(options.output.path(), write => decoding.decode(edit file, write))
+  span = Span { from: options.from, to: options.to }
+  format: Format = if options.csv { :csv } else { :raw }
+  io.save_or_print(options.output.path(), write => decoding.decode(edit file, span, format, write))
 }
 
 // A slip such as swapping the two names mustn't cost anyone weeks of recording.
@@ -95,8 +109,8 @@ fn describe(bad: BadFile) -> Text {
   match bad {
     :not_coded => "that isn't a coded recording"
     :bad_header => "the coded file's header is damaged"
-    :damaged(damage, good_frames, _) =>
-      "the coded file {symptom(damage)} after {good_frames} frames"
+    :damaged(damage, good_frames, rate) =>
+      "the coded file {symptom(damage)} after {Elapsed.at_frame(good_frames, rate)}"
   }
 }
 

@@ -47,6 +47,18 @@ test "an error of 0 restores the recording exactly, even from standard input" wi
   })
 }
 
+test "a span can be restored as seconds and volts" with scenarios {
+  with_recording(0, () => {
+    write_file("raw", samples.to_bytes([1, 2, 3, 16_260, -1, 0, -32_768, 50, 7, 4, 5, 6]))
+    expect run_command("encode raw coded --rate 800 --scale 0.02 --error 0").exit_code == 0
+    expect run_command("decode coded - --csv --from 0.001 --to 0.003").stdout
+      == "seconds,a,b,c\n0.001250000,325.2,-0.02,0\n0.002500000,-655.36,1,0.14\n"
+    expect run_command("decode coded part --from 0.005")
+      == refusal("the recording ends at 0:00:00.005, so --from is too late")
+    expect run_command("decode coded part --from 2 --to 1").exit_code == 2
+  })
+}
+
 test "bad input is refused, and leaves no output" with scenarios {
   with_recording(100, () => {
     expect run_command("decode raw restored") == refusal("that isn't a coded recording")
@@ -57,14 +69,17 @@ test "bad input is refused, and leaves no output" with scenarios {
   })
 }
 
-test "a file that was cut short is refused" with scenarios {
+test "a file that was cut short is refused, but what came before can be asked for" with scenarios {
   with_recording(200, () => {
     expect run_command(encode_it).exit_code == 0
     coded = contents("coded")
     write_file("coded", coded[..coded.size - 1])
     expect run_command("decode coded restored")
-      == refusal("the coded file is cut short after 200 frames")
+      == refusal("the coded file is cut short after 0:00:00.250")
     expect read_file_bytes("restored") is none
+
+    expect run_command("decode coded restored --to 0:00:00.250") == CommandResult {}
+    expect contents("restored").size == 6 * 200
   })
 }
 
