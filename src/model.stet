@@ -1,9 +1,10 @@
 // What the decoder believes about the voltages. The encoder keeps an identical one, so it knows
 // exactly what the decoder will predict.
+import ./angles { Angle }
 import ./changes { Changes, Levels }
 import ./range_coder { Malformed }
 import ./samples { wire_count }
-import ./shape { Shape }
+import ./shape { Shape, Term, size_term }
 import ./wheel { BlockBits, Wheel }
 
 pub type Model = direct(Levels) | locked(Wheel, Shape)
@@ -36,4 +37,16 @@ pub fn Model.predict(self, edit block: [i16]) {
 
 pub fn Model.advance(edit self, frames: Size) {
   if edit self is :locked(wheel, _) { wheel.advance(frames) }
+}
+
+// The wheel at a glance. Its size, and that of the wave that turns against it, are peaks in counts.
+pub data Reading { speed: Angle, size: Int, imbalance: Int }
+
+pub fn Model.reading(self) -> Reading? {
+  :locked(wheel, shape) = self else return none
+  along = shape.value(Term { order: 1, sequence: :backward, axis: :along })
+  across = shape.value(Term { order: 1, sequence: :backward, axis: :across })
+  imbalance = F64(along).hypot(F64(across)).round().to_int()
+    else panic("a segment has too few changes to make a term that large")
+  Reading { speed: wheel.motion.speed, size: shape.value(size_term), imbalance }
 }

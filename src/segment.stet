@@ -3,7 +3,7 @@
 // corrections to what the model predicts.
 import ./changes { ChangeCoder, Changes }
 import ./corrections { CorrectionCoder }
-import ./model { Model }
+import ./model { Model, Reading }
 import ./range_coder { Decoder, Encoder, Malformed }
 import ./samples { is_faithful, is_within, wire_count }
 import ./settings { Rate, Settings }
@@ -21,8 +21,10 @@ pub data BlockLog {
   bytes: Size,
   changes: Changes,
   is_corrected: Bool,
-  is_locked: Bool,
+  reading: Reading?,
 }
+
+pub fn BlockLog.is_locked(self) -> Bool { @reading is not none }
 
 pub data Encoded { segment: Segment, log: List<BlockLog> }
 pub data Decoded { samples: List<i16>, log: List<BlockLog> }
@@ -61,7 +63,7 @@ pub fn decode(segment: Segment, settings: Settings) -> Decoded {
     is_corrected = correction_coder.read(edit decoder, edit block)
 
     bytes = decoder.position - first_byte
-    log.push(BlockLog { frames, bytes, changes, is_corrected, is_locked: model is :locked(_, _) })
+    log.push(BlockLog { frames, bytes, changes, is_corrected, reading: model.reading() })
     model.advance(frames)
   }
 

@@ -20,7 +20,7 @@ fn coded(running_at: fn(F64) -> Running, frames: Size, rate: Rate = 800) -> Enco
 fn modes(encoded: Encoded) -> Text { encoded.log.map(mode).join("") }
 
 fn mode(block: BlockLog) -> Text {
-  if not block.is_locked { "d" } else if block.is_corrected { "c" } else { "w" }
+  if not block.is_locked() { "d" } else if block.is_corrected { "c" } else { "w" }
 }
 
 test "steady running costs almost nothing" {
@@ -66,9 +66,9 @@ test "a generator that runs down is tracked until it's too slow" {
 
   // A block holds less than a turn from 12.5 Hz down, which is in block 18. After that the
   // wheel only runs on for as long as it needs no help.
-  expect encoded.log[..18].all(block => block.is_locked)
+  expect encoded.log[..18].all(block => block.is_locked())
   for block in encoded.log[20..] {
-    if block.is_locked { expect block.changes.is_empty() and not block.is_corrected }
+    if block.is_locked() { expect block.changes.is_empty() and not block.is_corrected }
   }
 
   expect modes(encoded).ends_with("d".repeat(20))

@@ -1,0 +1,140 @@
+// Finds the costliest seconds of a recording as its blocks go by, and notes what happened in them.
+import ./model { Reading }
+import ./segment { BlockLog }
+import ./settings { Rate }
+import ./shape { Term }
+
+// A second isn't listed if one this near cost more, so that one disturbance doesn't fill the list.
+const nearby_seconds = 2
+
+pub table Event | words: Str {
+  lost          | "lost tracking"
+  direct        | "direct coding"
+  locked        | "locked"
+  new_segment   | "new segment"
+  speed         | "speed"
+  size          | "size"
+  imbalance     | "imbalance"
+  ripples       | "ripples"
+  offset        | "offset"
+  corrections   | "corrections"
+}
+
+// The lowest and highest of each part of some readings.
+pub data Extremes { lowest: Reading, highest: Reading }
+
+// The blocks that start in one second. `frame` is the start of the costliest, and `extremes` is
+// none if the wheel wasn't tracked in any.
+pub data Second {
+  index: Size,
+  frame: Size,
+  bytes: Size = 0,
+  most_in_a_block: Size = 0,
+  extremes: Extremes? = none,
+  events: u16 = 0,
+}
+
+pub fn Second.has(self, event: Event) -> Bool { (@events >> Int(event)) & 1 == 1 }
+
+fn Second.note(edit self, event: Event) { @events |= u16(1) << Int(event) }
+
+fn Second.add(edit self, block: BlockLog, frame: Size, was_locked: Bool) {
+  @bytes += block.bytes
+  if block.bytes > @most_in_a_block { (@frame, @most_in_a_block) = (frame, block.bytes) }
+
+  reading = block.reading else {
+    @note(:direct)
+    if was_locked { @note(:lost) }
+    return
+  }
+
+  known = @extremes else Extremes { lowest: reading, highest: reading }
+  @extremes = Extremes {
+    lowest: combine(known.lowest, reading, (a, b) => min(a, b)),
+    highest: combine(known.highest, reading, (a, b) => max(a, b)),
+  }
+
+  if block.is_corrected { @note(:corrections) }
+  if block.changes.switch is not none {
+    @note(if was_locked { :new_segment } else { :locked })
+    return
+  }
+
+  if block.changes.has_steer() { @note(:speed) }
+  for change in block.changes.terms { @note(event_for(change.term)) }
+}
+
+fn combine(a: Reading, b: Reading, pick: fn(Int, Int) -> Int) -> Reading {
+  Reading {
+    speed: pick(a.speed, b.speed),
+    size: pick(a.size, b.size),
+    imbalance: pick(a.imbalance, b.imbalance),
+  }
+}
+
+fn event_for(term: Term) -> Event {
+  match term.order {
+    0 => :offset
+    1 => if term.sequence == :forward { :size } else { :imbalance }
+    else => :ripples
+  }
+}
+
+type Candidate { second: Second, is_outdone: Bool }
+
+// A second goes from `current` to `recent`, where its neighbors may outdo it, and then to
+// `costliest`.
+pub type Ledger {
+  rate: Rate,
+  wanted: Size,
+  pub readonly frames: Size = 0,
+  pub readonly direct_frames: Size = 0,
+  pub readonly losses: Size = 0,
+  is_locked: Bool = false,
+  current: Second = Second { index: 0, frame: 0 },
+  recent: List<Candidate> = [],
+  costliest: List<Second> = [],
+}
+
+pub fn Ledger.new(rate: Rate, wanted: Size) -> Ledger { Ledger { rate, wanted } }
+
+pub fn Ledger.add(edit self, block: BlockLog) {
+  if @frames / @rate != @current.index { @begin_second(@frames / @rate) }
+  @current.add(block, @frames, @is_locked)
+
+  if not block.is_locked() {
+    @direct_frames += block.frames
+    if @is_locked { @losses += 1 }
+  }
+
+  @frames += block.frames
+  @is_locked = block.is_locked()
+}
+
+// Returns the costliest seconds, costliest first. Of two that cost the same, the earlier wins.
+pub fn Ledger.moments(take self) -> List<Second> {
+  @begin_second(@current.index + nearby_seconds + 1)
+  @trim()
+  @costliest
+}
+
+fn Ledger.begin_second(edit self, index: Size) {
+  finished = replace(edit @current, Second { index, frame: @frames })
+  is_outdone = @recent.any(earlier => earlier.second.bytes >= finished.bytes)
+  for edit earlier in @recent {
+    if finished.bytes > earlier.second.bytes { earlier.is_outdone = true }
+  }
+
+  @recent.push(Candidate { second: finished, is_outdone })
+  while not @recent.is_empty() and @recent[0].second.index < index - nearby_seconds {
+    settled = @recent.remove(0)
+    if not settled.is_outdone and settled.second.bytes > 0 { @costliest.push(settled.second) }
+  }
+
+  if @costliest.size > 2 * @wanted { @trim() }
+}
+
+fn Ledger.trim(edit self) {
+  @costliest.sort_by(second => (-second.bytes, second.index))
+  @costliest.truncate(@wanted)
+}
