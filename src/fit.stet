@@ -15,7 +15,7 @@ const max_rounds = 10
 const confidence = 4
 
 // `energy` is the sum of the squares of the misses. `noise` is the energy that was left when every
-// term was last tried, so it's the part that no change can be expected to remove.
+// term was last tried in vain, so it's the part that no change can be expected to remove.
 pub type Fit {
   block: [i16],
   tolerance: Tolerance,
@@ -56,14 +56,21 @@ pub fn Fit.holds(self) -> Bool { @size() < 1 << 16 and 8 * @energy < @wheel_ener
 pub fn Fit.settle(edit self, coasted: Size) {
   for round in 0..max_rounds {
     @steer(if round == 0 { coasted } else { 0 })
-    if @is_down_to_noise() { return }
+    if @is_down_to_noise() {
+      // A real change may happen to be as strong as the noise. Letting the noise fade makes sure
+      // that every term is tried again within a few dozen blocks.
+      @noise -= @noise / 128
+      return
+    }
+
     if @reshape(0, 1) { continue }
 
     is_hopeless = @energy > @wheel_energy()
     if is_hopeless or not @reshape(2, max_order) { break }
   }
 
-  @noise = @energy
+  // A change of shape partway through the block leaves misses that aren't noise.
+  @noise = if @terms.is_empty() { @energy } else { min(@noise, @energy) }
 }
 
 fn Fit.frames(self) -> Size { @block.size / wire_count }

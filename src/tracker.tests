@@ -54,6 +54,23 @@ test "a change of size, imbalance or ripple is recorded once, when it happens" {
   for i, block in encoded.log { expect block.changes.terms.is_empty() == (i != 0 and i != 5) }
 }
 
+// That block is fitted halfway, so the next ones miss by just as much, which once passed for noise.
+test "a change in the middle of a block needs corrections in that block alone" {
+  changed = each(
+    Running { ..healthy, peaks: [10_000.0, 16_000.0, 16_400.0] },
+    Running { ..healthy, seventh: 0.1 },
+  )
+  encoded = coded(time => if time < 0.2799 { healthy } else { changed }, frames: 8 * 64)
+  expect modes(encoded) == "wwwcwwww"
+}
+
+test "a ripple that's as strong as the noise before it is still found" {
+  noisy = Running { ..healthy, noise: 460.0 }
+  rippled = Running { ..healthy, seventh: 0.04 }
+  encoded = coded(time => if time < 0.1599 { noisy } else { rippled }, frames: 60 * 64)
+  expect modes(encoded).ends_with("w".repeat(10))
+}
+
 test "when tracking is lost, samples are coded directly until it locks again" {
   noise = each(0.0, 8.0, 6_000.0)
   gone = Running { peaks: [0.0; 3], noise }
