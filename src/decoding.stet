@@ -4,7 +4,9 @@ import io
 import parallel
 import ./elapsed { Elapsed }
 import ./file_format { BadFile, FileReader }
+import ./moments { Ledger }
 import ./range_coder { Malformed }
+import ./report { Report }
 import ./samples { wire_count }
 import ./segment { Decoded, Segment }
 import ./settings { Settings }
@@ -43,6 +45,19 @@ pub fn decode(edit file: FileReader, span: Span, format: Format, write: fn([u8])
   if first > 0 and file.frames <= first and file.frames < end {
     fail PastTheEnd { length: Elapsed.at_frame(file.frames, settings.rate) }
   }
+}
+
+// Returns the same report that encoding the file did.
+pub fn survey(edit file: FileReader, moment_count: Size) -> Report {
+  settings = file.settings
+  var ledger = Ledger(settings.rate, moment_count)
+  while next_batch(edit file, 0, endless) is some(batch) {
+    for log in parallel.map(batch, placed => placed.decode(settings).log) {
+      for block in log { ledger.add(block) }
+    }
+  }
+
+  Report { settings, coded_bytes: file.bytes_read(), ledger }
 }
 
 fn frames_before(time: Elapsed, settings: Settings) -> Size {

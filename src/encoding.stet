@@ -2,6 +2,8 @@
 import cores
 import io
 import ./file_format { FileWriter }
+import ./moments { Ledger }
+import ./report { Report }
 import ./samples { frame_bytes }
 import ./segment { Encoded, FrameCount }
 import ./settings { Settings }
@@ -16,20 +18,26 @@ pub data PartialFrame { bytes: Size }
 pub fn encode(
   take input: io.Reader,
   settings: Settings,
+  moment_count: Size,
   segment_frames: FrameCount = segment.max_frames,
   write: fn([u8]) fails io.Error,
-) {
-  var file = FileWriter()
+) -> Report {
+  var file = FileWriter(), ledger = Ledger(settings.rate, moment_count)
   var source = Source { input, segment_bytes: segment_frames * frame_bytes }
   write(file.header(settings))
   loop {
     (batch, rest) = encode_batch(source, settings)
     source = rest
-    for encoded in batch { write(file.segment(encoded.segment)) }
+    for encoded in batch {
+      write(file.segment(encoded.segment))
+      for block in encoded.log { ledger.add(block) }
+    }
+
     if batch.size < batch_size { break }
   }
 
   write(file.end())
+  Report { settings, coded_bytes: file.size, ledger }
 }
 
 fn encode_batch(take source: Source, settings: Settings) -> (List<Encoded>, Source) {

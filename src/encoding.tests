@@ -12,7 +12,13 @@ fn round_trip(raw: [u8], span: Span) -> List<u8> {
   Fs.files["raw"] = copy raw
   var coded = List<u8>(), restored = List<u8>()
   settings = Settings { rate: 1_000, scale: 1, tolerance: 0 }
-  encode(io.reader("raw"), settings, segment_frames: 2, part => coded.extend(part))
+  _ = encode(
+    io.reader("raw"),
+    settings,
+    moment_count: 0,
+    segment_frames: 2,
+    part => coded.extend(part),
+  )
 
   Fs.files["coded"] = coded
   var file = FileReader(io.reader("coded"))

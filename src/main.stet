@@ -12,8 +12,9 @@ import ./settings { Rate, Scale, Settings, Volts, tolerance_for }
 data Options { command: Command }
 
 type Command =
-  | encode(Encode)  // code a recording
-  | decode(Decode)  // restore a recording
+  | encode(Encode)    // code a recording, and list its costliest moments
+  | decode(Decode)    // restore a recording
+  | moments(Moments)  // check a coded file, and list its costliest moments
 
 data Encode {
   input: cli.FileOrDash,  // signed 16-bit little-endian samples: A, B, C, A, B, C...
@@ -21,6 +22,7 @@ data Encode {
   rate: Rate,             // samples a second on each wire
   scale: Scale,           // volts in one count of a sample
   error: VoltageError,    // the most that a restored sample may be off by
+  top: Size = 10,         // how many moments to list
   force: Bool,            // replace the output if it exists
 }
 
@@ -38,6 +40,11 @@ fn is_in_order(from: Elapsed?, to: Elapsed?) -> Bool {
   first.milliseconds < last.milliseconds
 }
 
+data Moments {
+  input: cli.FileOrDash,  // the coded file
+  top: Size = 10,         // how many moments to list
+}
+
 type VoltageError = Volts where it >= 0, "can't be negative"
 
 Options is cli.Cli { command as "COMMAND" }
@@ -53,6 +60,8 @@ Encode is cli.Cli {
 Decode is cli.Cli {
   input as "CODED", output as "RECORDING", from as "--from TIME", to as "--to TIME"
 }
+
+Moments is cli.Cli { input as "CODED" }
 
 type BadOutput = is_the_input | exists
 
@@ -78,6 +87,7 @@ fn run(command: Command) {
   match command {
     :encode(options) => encode(options)
     :decode(options) => decode(options)
+    :moments(options) => list_moments(options)
   }
 }
 
@@ -85,9 +95,14 @@ fn encode(options: Encode) {
   tolerance = tolerance_for(options.error, options.scale)
   settings = Settings { rate: options.rate, scale: options.scale, tolerance }
   check_output(options.input.path(), options.output.path(), options.force)
-  io.save_or_print(options.output.path(), write => {
-    encoding.encode(io.reader_or_stdin(options.input.path()), settings, write)
+
+  var report = ""
+  io.save_with(options.output.path(), write => {
+    input = io.reader_or_stdin(options.input.path())
+    report = encoding.encode(input, settings, options.top, write).text()
   })
+
+  io.write_stdout(report)
 }
 
 fn decode(options: Decode) {
@@ -96,6 +111,11 @@ fn decode(options: Decode) {
   span = Span { from: options.from, to: options.to }
   format: Format = if options.csv { :csv } else { :raw }
   io.save_or_print(options.output.path(), write => decoding.decode(edit file, span, format, write))
+}
+
+fn list_moments(options: Moments) {
+  var file = FileReader(io.reader_or_stdin(options.input.path()))
+  io.write_stdout(decoding.survey(edit file, options.top).text())
 }
 
 // A slip such as swapping the two names mustn't cost anyone weeks of recording.

@@ -59,6 +59,29 @@ test "a span can be restored as seconds and volts" with scenarios {
   })
 }
 
+test "both ends get the same list, and it points at the sag" with scenarios {
+  var generator = Generator(800)
+  sag = Running { peaks: [10_000.0, 16_260.0, 16_260.0] }
+  raw = generator.record(3_200, time => if 3.32 < time < 3.5999 { sag } else { Running {} })
+  with_recording(0, () => {
+    write_file("raw", samples.to_bytes(raw))
+    encoded = run_command("{encode_it} --top 1")
+
+    // Wire A loses 88.5 V. A third of that comes off the size, and a third is imbalance.
+    expect encoded.stdout == """
+      Length:   0:00:04.000, 3,200 samples on each wire
+      Size:     128 bytes, from 19,200
+      Error:    at most 1 V
+      Tracking: lost 0 times, 0:00:00.000 coded directly
+
+             Time  Bytes  Hz    Volts           Imbalance  Recorded
+      0:00:03.280     63  50.0  200.5 to 230.0  29.5       size, imbalance, corrections
+
+      """
+    expect run_command("moments coded --top 1") == encoded
+  })
+}
+
 test "bad input is refused, and leaves no output" with scenarios {
   with_recording(100, () => {
     expect run_command("decode raw restored") == refusal("that isn't a coded recording")
