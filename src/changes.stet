@@ -12,7 +12,12 @@ pub type Switch = to_direct(Levels) | to_wheel(Precision)
 pub data TermChange { term: Term, amount: i32 }
 
 // These take effect in the order of the fields. The terms are in order of their indexes.
-pub data Changes { switch: Switch? = none, steer: Steer = Steer {}, terms: List<TermChange> = [] }
+pub data Changes {
+  switch: Switch? = none,
+  precision: Precision? = none,
+  steer: Steer = Steer {},
+  terms: List<TermChange> = [],
+}
 
 pub fn Changes.is_empty(self) -> Bool { self == Changes {} }
 pub fn Changes.has_steer(self) -> Bool { @steer != Steer {} }
@@ -22,6 +27,7 @@ pub type ChangeCoder {
   is_empty: Odds = Odds(),
   has_switch: Odds = Odds(),
   is_to_wheel: Odds = Odds(),
+  has_precision: Odds = Odds(),
   level: NumberOdds = NumberOdds(),
   precision: NumberOdds = NumberOdds(),
   angle: NumberOdds = NumberOdds(),
@@ -41,6 +47,9 @@ pub fn ChangeCoder.write(edit self, edit encoder: Encoder, changes: Changes) {
   encoder.put(edit @has_switch, changes.switch is not none)
   if changes.switch is some(switch) { @write_switch(edit encoder, switch) }
 
+  encoder.put(edit @has_precision, changes.precision is not none)
+  if changes.precision is some(precision) { encoder.put_unsigned(edit @precision, precision) }
+
   encoder.put_signed(edit @angle, changes.steer.angle)
   encoder.put_signed(edit @speed, changes.steer.speed)
   encoder.put_signed(edit @acceleration, changes.steer.acceleration)
@@ -59,6 +68,7 @@ pub fn ChangeCoder.read(edit self, edit decoder: Decoder) -> Changes {
 
   var changes = Changes {}
   if decoder.get(edit @has_switch) { changes.switch = @read_switch(edit decoder) }
+  if decoder.get(edit @has_precision) { changes.precision = @read_precision(edit decoder) }
 
   changes.steer.angle = read_i32(edit decoder, edit @angle)
   changes.steer.speed = read_i32(edit decoder, edit @speed)
@@ -83,9 +93,7 @@ fn ChangeCoder.write_switch(edit self, edit encoder: Encoder, switch: Switch) {
 }
 
 fn ChangeCoder.read_switch(edit self, edit decoder: Decoder) -> Switch {
-  if decoder.get(edit @is_to_wheel) {
-    return :to_wheel(Precision.of(decoder.get_unsigned(edit @precision)) else fail Malformed {})
-  }
+  if decoder.get(edit @is_to_wheel) { return :to_wheel(@read_precision(edit decoder)) }
 
   var levels = [i16(0); wire_count]
   for edit level in levels {
@@ -93,6 +101,10 @@ fn ChangeCoder.read_switch(edit self, edit decoder: Decoder) -> Switch {
   }
 
   :to_direct(levels)
+}
+
+fn ChangeCoder.read_precision(edit self, edit decoder: Decoder) -> Precision {
+  Precision.of(decoder.get_unsigned(edit @precision)) else fail Malformed {}
 }
 
 fn read_i32(edit decoder: Decoder, edit odds: NumberOdds) -> i32 {

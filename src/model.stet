@@ -19,9 +19,10 @@ pub fn Model.apply(edit self, changes: Changes, block_bits: BlockBits) {
   }
 
   if edit self is :locked(wheel, shape) {
+    if changes.precision is some(precision) { wheel.set_precision(precision, block_bits) }
     wheel.steer(changes.steer)
     for change in changes.terms { shape.add(change.term, change.amount) }
-  } else if changes.has_steer() or not changes.terms.is_empty() {
+  } else if changes.precision is not none or changes.has_steer() or not changes.terms.is_empty() {
     fail Malformed {}
   }
 }

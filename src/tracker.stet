@@ -6,7 +6,7 @@ import ./fit { Fit }
 import ./model { Model }
 import ./samples { wire_count }
 import ./settings { Tolerance }
-import ./shape { Shape }
+import ./shape { Shape, size_term }
 import ./wheel { BlockBits, Precision, Steer, Wheel }
 
 // The quarter turns that a wheel may make in a block and still be tracked. With less than a whole
@@ -43,9 +43,15 @@ pub fn Tracker.propose(edit self, model: Model, block: [i16], frame: Size) -> Ch
 
 // Returns none if tracking is lost.
 fn Tracker.follow(edit self, wheel: Wheel, shape: Shape, block: [i16], frame: Size) -> Changes? {
-  var fit = Fit(block, wheel, shape, @tolerance, @noise)
+  // A notch that suited a low voltage is too coarse once the voltage has built up.
+  needed = precision_for(shape.value(size_term), @tolerance)
+  precision: Precision? = if needed > wheel.precision { needed } else { none }
+  var steerable = wheel
+  if precision is some(finer) { steerable.set_precision(finer, @block_bits) }
+
+  var fit = Fit(block, steerable, shape, @tolerance, @noise)
   fit.settle(coasted: frame - @steered_at)
-  @accept(fit, frame)
+  Changes { ..try @accept(fit, frame), precision }
 }
 
 // Looks for a wheel, starting from a rough count of its turns. Returns none if there isn't one.

@@ -91,6 +91,16 @@ test "a generator that runs down is tracked until it's too slow" {
   expect modes(encoded).ends_with("d".repeat(20))
 }
 
+test "a wheel that locked at a low voltage is steered finely enough at full voltage" {
+  encoded = coded(time => {
+    speed = min(0.24 + time / 10.0, 1.0)
+    Running { ..healthy, hertz: 49.85 * speed, peaks: [16_260.0 * speed * speed; 3], noise: 10.0 }
+  }, frames: 140 * 256, rate: 3_200)
+
+  // The generator reaches full speed in block 95.
+  expect modes(encoded).ends_with("w".repeat(40))
+}
+
 type Spell { hertz: i8, peaks: [u16; 3], fifth: i8, offset: i16, noise: u8, frames: u8 }
 
 // These clip, stall, reverse and jump. `encode` panics if it can't keep its promise.

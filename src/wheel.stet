@@ -32,14 +32,22 @@ pub inline fn Motion.tick(edit self) -> Angle {
 
 // `motion` is as of the first frame of the current block. `notch` has the size of each kind of
 // notch.
-pub type Wheel { pub readonly motion: Motion = Motion {}, pub readonly notch: Motion }
+pub type Wheel {
+  pub readonly motion: Motion = Motion {},
+  pub readonly precision: Precision,
+  pub readonly notch: Motion,
+}
 
 // Returns a wheel at rest. A notch of speed or of acceleration moves the wheel by one notch of
 // angle in four blocks, so that one steer can last a while.
 pub fn Wheel.new(precision: Precision, block_bits: BlockBits) -> Wheel {
   angle = 1 << (64 - precision)
   speed = angle >> (block_bits + 2)
-  Wheel { notch: Motion { angle, speed, acceleration: speed >> (block_bits + 1) } }
+  Wheel { precision, notch: Motion { angle, speed, acceleration: speed >> (block_bits + 1) } }
+}
+
+pub fn Wheel.set_precision(edit self, precision: Precision, block_bits: BlockBits) {
+  self = Wheel { ..Wheel(precision, block_bits), motion: @motion }
 }
 
 pub fn Wheel.steer(edit self, steer: Steer) {
