@@ -3,6 +3,7 @@ import cli
 import io
 import system
 import ./decoding { Format, PastTheEnd, Span }
+import ./demo
 import ./elapsed { Elapsed }
 import ./encoding { PartialFrame }
 import ./file_format { BadFile, Damage, FileReader }
@@ -15,6 +16,7 @@ type Command =
   | encode(Encode)    // code a recording, and list its costliest moments
   | decode(Decode)    // restore a recording
   | moments(Moments)  // check a coded file, and list its costliest moments
+  | demo(Demo)        // make up a recording, for --rate 3200 --scale 0.02
 
 data Encode {
   input: cli.FileOrDash,  // signed 16-bit little-endian samples: A, B, C, A, B, C...
@@ -45,6 +47,12 @@ data Moments {
   top: Size = 10,         // how many moments to list
 }
 
+data Demo {
+  output: cli.FileOrDash,  // the recording to write
+  minutes: u32 = 10,       // how long it lasts
+  force: Bool,             // replace the output if it exists
+}
+
 type VoltageError = Volts where it >= 0, "can't be negative"
 
 Options is cli.Cli { command as "COMMAND" }
@@ -62,6 +70,7 @@ Decode is cli.Cli {
 }
 
 Moments is cli.Cli { input as "CODED" }
+Demo is cli.Cli { output as "--out RECORDING" }
 
 type BadOutput = is_the_input | exists
 
@@ -88,6 +97,7 @@ fn run(command: Command) {
     :encode(options) => encode(options)
     :decode(options) => decode(options)
     :moments(options) => list_moments(options)
+    :demo(options) => make_demo(options)
   }
 }
 
@@ -116,6 +126,12 @@ fn decode(options: Decode) {
 fn list_moments(options: Moments) {
   var file = FileReader(io.reader_or_stdin(options.input.path()))
   io.write_stdout(decoding.survey(edit file, options.top).text())
+}
+
+fn make_demo(options: Demo) {
+  check_output(none, options.output.path(), options.force)
+  frames = Int(options.minutes) * 60 * demo.rate
+  io.save_or_print(options.output.path(), write => demo.record(frames, write))
 }
 
 // A slip such as swapping the two names mustn't cost anyone weeks of recording.
