@@ -19,6 +19,9 @@ const cosines: [i32; spoke_count] = arrays.filled_by(spoke => {
   i32(nearest((tau * F64(spoke) / F64(spoke_count)).cos() * F64(1 << cosine_bits)))
 })
 
+const sines: [i32; spoke_count] =
+  arrays.filled_by(spoke => { cosines[(spoke + spoke_count * 3 / 4) % spoke_count] })
+
 // The angles whose tangents are 1, 1/2, 1/4 and so on.
 const halving_angles: [Angle; 26] = arrays.filled_by(i => {
   nearest(F64(1).atan2(F64(1 << i)) / tau * F64(1 << 32)) << 32
@@ -29,7 +32,7 @@ fn nearest(number: F64) -> Int {
 }
 
 pub fn cosine(spoke: Spoke) -> i32 { cosines[spoke] }
-pub fn sine(spoke: Spoke) -> i32 { cosines[(spoke + spoke_count * 3 / 4) % spoke_count] }
+pub fn sine(spoke: Spoke) -> i32 { sines[spoke] }
 
 // Returns an angle in spokes, with 32 bits after the point.
 pub fn in_spokes(angle: Angle) -> Int { Int(u64.wrap(angle) >> 32) * spoke_count }

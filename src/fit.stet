@@ -22,6 +22,7 @@ pub type Fit {
   pub readonly wheel: Wheel,
   shape: Shape,
   predicted: List<i16>,
+  misses: [List<i32>; wire_count],
   energy: Int,
   pub readonly noise: Int,
   steered: Steer = Steer {},
@@ -36,7 +37,9 @@ pub fn Fit.new(
   noise: Int,
 ) -> Fit {
   predicted = List.filled(block.size, i16(0))
-  var fit = Fit { block, tolerance, wheel, shape, predicted, energy: 0, noise }
+  zeros = List.filled(block.size / wire_count, i32(0))
+  misses = [zeros, zeros, zeros]
+  var fit = Fit { block, tolerance, wheel, shape, predicted, misses, energy: 0, noise }
   fit.redraw()
   fit
 }
@@ -196,18 +199,23 @@ fn Fit.change_term(edit self, change: TermChange) {
 
 fn Fit.redraw(edit self) {
   @shape.draw(@wheel.motion, edit @predicted)
-  @energy = energy_between(@block, @predicted)
+  @energy = 0
+  for wire in 0..wire_count {
+    @energy += find_misses(@block[wire..], @predicted[wire..], edit @misses[wire])
+  }
 }
 
-simd fn energy_between(block: [i16], predicted: [i16]) -> Int {
-  require block.size == predicted.size, block.size < 1 << 20
+// Fills in the misses of the wire that both slices start with, and returns their energy.
+simd fn find_misses(block: [i16], predicted: [i16], edit misses: [i32]) -> Int {
+  require block.size == predicted.size, wire_count * (misses.size - 1) < block.size < 1 << 20
 
-  var energy = 0
-  for i, sample in block {
-    miss = i32(sample) - i32(predicted[i])
-    energy += Int(miss) * Int(miss)
+  for frame in 0..misses.size {
+    misses[frame] = i32(block[frame * wire_count]) - i32(predicted[frame * wire_count])
   }
 
+  // A square is below 2^32, so it's exact when it's read with no sign.
+  var energy = 0
+  for miss in misses { energy += u32.wrap(miss *% miss) }
   energy
 }
 
@@ -215,17 +223,34 @@ simd fn energy_between(block: [i16], predicted: [i16]) -> Int {
 // the cosine of that frame's angle, and times its sine.
 type View { frames: Size, cosines: [Int; wire_count], sines: [Int; wire_count] }
 
-fn Fit.view(self, order: Order, first: Size, frames: Size) -> View {
+// Frames are viewed this many at a time. It's half of the smallest block.
+const run = 32
+
+// A miss is below 2^16 and a cosine is at most 2^15, so their products never really wrap.
+simd fn Fit.view(self, order: Order, first: Size, frames: Size) -> View {
+  require frames % run == 0
+
   var view = View { frames, cosines: [0; wire_count], sines: [0; wire_count] }
   var wheel = copy @wheel
   wheel.advance(first)
-  var motion = copy wheel.motion
-  for frame in first..first + frames {
-    spoke = nearest_spoke(motion.tick() *% order)
+  var motion = wheel.motion.times(order)
+  var cosines = [i32(0); run], sines = [i32(0); run]
+  for start in first..first + frames by run {
+    for k in 0..run {
+      spoke = nearest_spoke(motion.tick())
+      (cosines[k], sines[k]) = (cosine(spoke), sine(spoke))
+    }
+
     for wire in 0..wire_count {
-      miss = Int(@block[frame * wire_count + wire]) - @predicted[frame * wire_count + wire]
-      view.cosines[wire] += miss * cosine(spoke)
-      view.sines[wire] += miss * sine(spoke)
+      misses = @misses[wire][start..start + run]
+      var by_cosine = 0, by_sine = 0
+      for k, miss in misses {
+        by_cosine += miss *% cosines[k]
+        by_sine += miss *% sines[k]
+      }
+
+      view.cosines[wire] += by_cosine
+      view.sines[wire] += by_sine
     }
   }
 

@@ -34,10 +34,11 @@ pub simd fn is_within(restored: [i16], original: [i16], tolerance: Tolerance) ->
   claim result == is_faithful(restored, original, tolerance)
 
   if restored.size != original.size { return false }
-  var worst = i32(0)
+
+  // The distance between two samples fits in 16 bits with no sign, so a vector holds twice as many.
+  var worst = u16(0)
   for i, sample in original {
-    difference = i32(restored[i]) - i32(sample)
-    worst = max(worst, max(difference, -difference))
+    worst = max(worst, u16.wrap(max(restored[i], sample) -% min(restored[i], sample)))
   }
 
   worst <= tolerance

@@ -91,7 +91,7 @@ pub simd fn Shape.draw(self, start: Motion, edit block: [i16]) {
   var motion = copy start
   for frame in 0..block.size / wire_count {
     position = in_spokes(motion.tick())
-    between = i32((position >> (32 - between_bits)) % (1 << between_bits))
+    between = i32((position >> (32 - between_bits)) & ((1 << between_bits) - 1))
     before = @outline[position >> 32]
     after = @outline[(position >> 32) + 1]
     var row = [i16(0); 4]

@@ -22,6 +22,11 @@ pub fn Steer.plus(self, other: Steer) -> Steer {
 // An angle, how much it grows with each frame, and how much that grows with each frame.
 pub data Motion { angle: Angle = 0, speed: Angle = 0, acceleration: Angle = 0 }
 
+// Returns the motion of a wheel that's geared to turn this many times as fast.
+pub fn Motion.times(self, ratio: Int) -> Motion {
+  Motion { angle: @angle *% ratio, speed: @speed *% ratio, acceleration: @acceleration *% ratio }
+}
+
 // Returns the angle at this frame, and moves on to the next.
 pub inline fn Motion.tick(edit self) -> Angle {
   angle = @angle
