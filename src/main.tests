@@ -1,4 +1,6 @@
 // These tests run the real main on a simulated machine.
+import codec
+import crc
 import server/scenarios {
   CommandResult, check_all_or_nothing, read_file_bytes, run_command, write_file,
 }
@@ -135,5 +137,20 @@ test "whatever fails, the output is the old file or the whole new one" with scen
   with_recording(10, () => {
     write_file("coded", "an older file")
     check_all_or_nothing("{encode_it} --force")
+  })
+}
+
+// The committee and the engineer may have different builds. If this fails, the format has changed,
+// and needs a new version. The file has a lock, steers, new terms, corrections and direct coding.
+test "a file of version 1 still restores to the same samples" with scenarios {
+  lines = [
+    "M1BXASADAAAAyBeoBAAAABQASWSA/EcBAABvAAAAfm/8Av//gBmeL+U0Ojo74SeZ8M2H+YIvh3rzersk",
+    "kzfxareWwamOQK3xGXo1v+m0en69KSS+2ZVXCwkodjtTXXU3BV/My+GRVblSl7+Z6sRumEUcLOCNjpSz",
+    "c2ZagpADvx8nbVC9gqQFSc2AAAAAa4NuWwAAAAAAAAAAGwNgLA==",
+  ]
+  with_recording(0, () => {
+    write_file("coded", codec.from_base64(lines.join("")) else panic("that's base64"))
+    expect run_command("decode coded restored") == CommandResult {}
+    expect crc.crc32(0, contents("restored")) == 0x82d2d2dd
   })
 }

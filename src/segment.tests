@@ -1,6 +1,7 @@
 import random
 import ./generator { Generator, Running }
 import ./settings { Tolerance }
+import ./wheel { Precision }
 
 fn settings_with(tolerance: Tolerance, rate: Rate = 1_000) -> Settings {
   Settings { rate, scale: 0.02, tolerance }
@@ -49,4 +50,28 @@ test "any payload is decoded or refused without a panic" (payload: List<u8>, tol
   _ = decode(Segment { frames: 200, payload }, settings_with(tolerance)) catch Malformed {} {
     return
   }
+}
+
+// Random bytes seldom get past a block's first few decisions, so this writes well-formed ones.
+test "any changes at all are decoded or refused without a panic" (
+  generated: [Changes; 3],
+  precision: Precision,
+) {
+  var blocks = copy generated
+  blocks[0].switch = :to_wheel(precision)
+  var encoder = Encoder(), change_coder = ChangeCoder(), correction_coder = CorrectionCoder(0)
+  for edit changes in blocks {
+    changes.terms.sort_by(change => change.term.index())
+    changes.terms.dedup_by(change => change.term.index())
+    change_coder.write(edit encoder, changes)
+    correction_coder.write(edit encoder, [], [])
+  }
+
+  segment = Segment { frames: 3 * 64, payload: encoder.finish() }
+  decoded = decode(segment, settings_with(0)) catch Malformed {} {
+    expect blocks.any(changes => changes.switch is some(:to_direct(_)))
+    return
+  }
+
+  expect decoded.log.map(block => block.changes) == blocks[..]
 }
