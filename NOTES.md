@@ -13,3 +13,21 @@
 5. A file that was damaged or cut short on the way is refused, and never restored wrongly.
 6. The list of moments points the engineer at the seconds that cost the most.
 7. A run that fails never spoils our recording, or a file that was already there.
+
+## Other rules
+- The error is rounded down to a whole number of counts, and the report gives the one that was used.
+- An output file that exists is only replaced with `--force`, and never if it's also named as the input.
+- A recording that ends partway through a set of three samples is refused. An empty one is accepted.
+- A bad command line exits with 2, and any other refusal with 1.
+- The message about a damaged file gives a time, and `decode --to` that time still works. Nothing
+  after the damage can be restored. A pipe may already have had some of the good part.
+- `--to` past the end stops at the end. `--from` past the end is refused.
+- The model changes at most once a block, which lasts 1/16 to 1/8 of a second at rates from 512 to a
+  million. A wheel is tracked if it makes 1 to 64 turns in a block, so a generator below about 8 to
+  16 Hz is coded directly.
+- Swapped wires are tracked, and show as negative Hz.
+- Ripples above half the sample rate aren't modeled, so they cost corrections.
+- The coder starts afresh every 262,144 samples on a wire. That costs a few dozen bytes, so a quiet
+  recording lists those seconds, as "new segment".
+- A moment's Hz and volts are the model's, and cover only the part of that second that was tracked.
+- Of two moments that cost the same, the earlier comes first.
