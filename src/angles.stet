@@ -1,5 +1,4 @@
 // Fixed-point angles. A whole turn is 2^64, so an angle wraps around just as an Int does.
-import arrays
 import math { tau }
 
 pub type Angle = Int
@@ -15,17 +14,29 @@ pub type Spoke = Int where 0 <= it < spoke_count
 pub const cosine_bits = 15
 
 // Floats only fill in the tables, when the program is built.
-const cosines: [i32; spoke_count] = arrays.filled_by(spoke => {
-  i32(nearest((tau * F64(spoke) / F64(spoke_count)).cos() * F64(1 << cosine_bits)))
-})
+const cosines = wave_table(0)
+const sines = wave_table(spoke_count * 3 / 4)
+const halving_angles = halving_table()
 
-const sines: [i32; spoke_count] =
-  arrays.filled_by(spoke => { cosines[(spoke + spoke_count * 3 / 4) % spoke_count] })
+fn wave_table(lead: Spoke) -> [i32; spoke_count] {
+  var wave = [i32(0); spoke_count]
+  for spoke in 0..spoke_count {
+    radians = tau * F64((spoke + lead) % spoke_count) / F64(spoke_count)
+    wave[spoke] = i32(nearest(radians.cos() * F64(1 << cosine_bits)))
+  }
 
-// The angles whose tangents are 1, 1/2, 1/4 and so on.
-const halving_angles: [Angle; 26] = arrays.filled_by(i => {
-  nearest(F64(1).atan2(F64(1 << i)) / tau * F64(1 << 32)) << 32
-})
+  wave
+}
+
+// Returns the angles whose tangents are 1, 1/2, 1/4 and so on.
+fn halving_table() -> [Angle; 26] {
+  var angles = [0; 26]
+  for i in 0..angles.size {
+    angles[i] = nearest(F64(1).atan2(F64(1 << i)) / tau * F64(1 << 32)) << 32
+  }
+
+  angles
+}
 
 fn nearest(number: F64) -> Int {
   number.round().to_int() else panic("a table's entries are small")

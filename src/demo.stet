@@ -1,6 +1,5 @@
 // A made-up recording from a 230 V, 50 Hz village generator, at 0.02 V a count. The same four
 // things go wrong every ten minutes.
-import arrays
 import io
 import ./generator { Generator, Running }
 import ./samples
@@ -46,5 +45,6 @@ fn running_at(seconds: F64) -> Running {
     strength *= speed * speed
   }
 
-  Running { ..running, peaks: arrays.map(running.peaks, peak => peak * strength) }
+  for edit peak in running.peaks { peak *= strength }
+  running
 }

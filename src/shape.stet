@@ -2,7 +2,6 @@
 //
 // It's a sum of terms. Each is a three-phase wave that turns `order` times for each turn of the
 // wheel, so it's one constant coordinate in a frame that rotates with it.
-import arrays
 import ./angles { Spoke, cosine, cosine_bits, in_spokes, spoke_count }
 import ./samples { clip, wire_count }
 import ./wheel { Motion }
@@ -50,10 +49,18 @@ pub fn Term.lead(self, wire: Size) -> Spoke { (wire * @sequence.lead + @axis.lea
 type Row = [i32; 4]
 
 // For each sequence, a wave of size 1 at each spoke.
-const waves: [[Row; spoke_count]; 3] = arrays.filled_by(sequence => {
-  lead = Sequence.all[sequence].lead
-  arrays.filled_by(spoke => arrays.filled_by(wire => cosine((spoke + wire * lead) % spoke_count)))
-})
+const waves = [unit_wave(:forward), unit_wave(:backward), unit_wave(:common)]
+
+fn unit_wave(sequence: Sequence) -> [Row; spoke_count] {
+  var wave = [[i32(0); 4]; spoke_count]
+  for spoke in 0..spoke_count {
+    for wire in 0..wire_count {
+      wave[spoke][wire] = cosine((spoke + wire * sequence.lead) % spoke_count)
+    }
+  }
+
+  wave
+}
 
 // Values are in counts. `outline` has the sum of the terms at each spoke, with `cosine_bits` after
 // the point, and ends by repeating the first spoke.
