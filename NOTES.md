@@ -17,6 +17,8 @@
 ## Other rules
 - The error is rounded down to a whole number of counts, and the report gives the one that was used.
 - An output file that exists is only replaced with `--force`, and never if it's also named as the input.
+- `encode` prints its report just before it puts the coded file in place, and saves nothing if the
+  report can't be printed. So only the exit code says that the file was saved.
 - A recording that ends partway through a set of three samples is refused. An empty one is accepted.
 - A bad command line exits with 2, and any other refusal with 1.
 - The message about a damaged file gives a time, and `decode --to` that time still works. Nothing

@@ -106,13 +106,12 @@ fn encode(options: Encode) {
   settings = Settings { rate: options.rate, scale: options.scale, tolerance }
   check_output(options.input.path(), options.output.path(), options.force)
 
-  var report = ""
   io.save_with(options.output.path(), write => {
     input = io.reader_or_stdin(options.input.path())
-    report = encoding.encode(input, settings, options.top, write).text()
-  })
 
-  io.write_stdout(report)
+    // Printing can fail, so it has to come before the new file takes the old one's place.
+    io.write_stdout(encoding.encode(input, settings, options.top, write).text())
+  })
 }
 
 fn decode(options: Decode) {

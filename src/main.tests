@@ -2,7 +2,7 @@
 import codec
 import crc
 import server/scenarios {
-  CommandResult, check_all_or_nothing, read_file_bytes, run_command, write_file,
+  CommandResult, check_all_or_nothing, read_file_bytes, run_command, start_command, write_file,
 }
 import ./generator { Generator, Running }
 import ./samples
@@ -137,6 +137,16 @@ test "whatever fails, the output is the old file or the whole new one" with scen
   with_recording(10, () => {
     write_file("coded", "an older file")
     check_all_or_nothing("{encode_it} --force")
+  })
+}
+
+test "a run that can't print its report leaves the old output as it was" with scenarios {
+  with_recording(10, () => {
+    write_file("coded", "an older file")
+    process = start_command("{encode_it} --force", has_piped_output: true)
+    process.close_output()
+    expect process.wait_for_exit(10s) == 1
+    expect contents("coded") == "an older file".bytes
   })
 }
 
