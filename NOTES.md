@@ -16,7 +16,9 @@
 
 ## Other rules
 - The error is rounded down to a whole number of counts, and the report gives the one that was used.
-- An output file that exists is only replaced with `--force`, and never if it's also named as the input.
+- An output file that exists is only replaced with `--force`.
+- A run is refused if an output is the input, even by a link, `<` or `>>`. It can't tell which file
+  feeds a pipe, so `cat v.raw | threephase encode - v.raw --force …` does replace v.raw.
 - `encode` prints its report just before it puts the coded file in place, and saves nothing if the
   report can't be printed. So only the exit code says that the file was saved.
 - A recording that ends partway through a set of three samples is refused. An empty one is accepted.

@@ -105,6 +105,7 @@ fn encode(options: Encode) {
   tolerance = tolerance_for(options.error, options.scale)
   settings = Settings { rate: options.rate, scale: options.scale, tolerance }
   check_output(options.input.path(), options.output.path(), options.force)
+  check_apart(options.input.path(), output: none)  // The report is an output too.
 
   io.save_with(options.output.path(), write => {
     input = io.reader_or_stdin(options.input.path())
@@ -123,6 +124,7 @@ fn decode(options: Decode) {
 }
 
 fn list_moments(options: Moments) {
+  check_apart(options.input.path(), output: none)
   var file = FileReader(io.reader_or_stdin(options.input.path()))
   io.write_stdout(decoding.survey(edit file, options.top).text())
 }
@@ -135,9 +137,16 @@ fn make_demo(options: Demo) {
 
 // A slip such as swapping the two names mustn't cost anyone weeks of recording.
 fn check_output(input: Path?, output: Path?, force: Bool) {
+  check_apart(input, output)
   target = output else return
-  if input is some(source) and io.is_same_file(source, target) { fail BadOutput.is_the_input }
   if not force and io.stat(target)?.kind == :file { fail BadOutput.exists }
+}
+
+// With no path, it's a standard stream, which the shell may have redirected to any file.
+fn check_apart(input: Path?, output: Path?) {
+  source = io.stat(input else "/dev/stdin") else return
+  target = io.stat(output else "/dev/stdout") else return
+  if source.kind == :file and source.is_same_file(target) { fail BadOutput.is_the_input }
 }
 
 fn describe(bad: BadFile) -> Text {

@@ -1,0 +1,40 @@
+#!/bin/sh
+# Slips that could cost a file, made with the shell's redirections, which a simulated run lacks.
+set -e
+
+options="--rate 3200 --scale 0.02 --error 2 --force"
+mkdir files
+cd files
+"$PROGRAM" demo --out raw --minutes 1
+"$PROGRAM" encode - coded $options < raw > /dev/null
+echo "an older file" > old
+ln raw hard_link
+ln -s raw soft_link
+cp -R . ../before
+
+# Runs a command, which has to be refused with this message and to leave every file as it was.
+refused() {
+  message=$1
+  shift
+  code=0
+  "$PROGRAM" "$@" 2> ../message || code=$?
+  echo "threephase: $message" | diff - ../message >&2
+  test "$code" -eq 1
+  diff -r ../before . >&2
+}
+
+same="the output is the same file as the input"
+refused "$same" encode - raw $options < raw
+refused "$same" encode - raw $options <> raw
+refused "$same" encode - hard_link $options < raw
+refused "$same" encode raw soft_link $options
+refused "$same" encode raw old $options >> raw
+refused "$same" decode - coded --force < coded
+refused "$same" decode coded - >> coded
+refused "$same" decode - - < coded 1<> coded
+refused "$same" moments coded >> coded
+
+if test -c /dev/full; then
+  refused '"standard output": the disk is full' encode raw old $options > /dev/full
+  refused '"standard output": the disk is full' encode raw new $options > /dev/full
+fi
