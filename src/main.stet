@@ -74,7 +74,15 @@ Demo is cli.Cli { output as "--out RECORDING" }
 
 type BadOutput = is_the_input | exists
 
+// Files are only written by these two saves, which replace one whole or not at all.
+claim never uses files except [files.read, io.save_with, io.save_or_print]
+
 fn main() -> u8 {
+  // Nothing can fail once a file has been replaced.
+  claim if result != 0 {
+    io.save_with never returned _ and io.save_or_print never returned _
+  }
+
   options = cli.read<Options>("threephase") catch e { return cli.report(e) }
   run(options.command) catch failure {
     message = match failure {
@@ -109,9 +117,11 @@ fn encode(options: Encode) {
 
   io.save_with(options.output.path(), write => {
     input = io.reader_or_stdin(options.input.path())
+    report = encoding.encode(input, settings, options.top, write)
+    check_replaceable(options.output.path(), options.force)
 
     // Printing can fail, so it has to come before the new file takes the old one's place.
-    io.write_stdout(encoding.encode(input, settings, options.top, write).text())
+    io.write_stdout(report.text())
   })
 }
 
@@ -120,7 +130,10 @@ fn decode(options: Decode) {
   var file = FileReader(io.reader_or_stdin(options.input.path()))
   span = Span { from: options.from, to: options.to }
   format: Format = if options.csv { :csv } else { :raw }
-  io.save_or_print(options.output.path(), write => decoding.decode(edit file, span, format, write))
+  io.save_or_print(options.output.path(), write => {
+    decoding.decode(edit file, span, format, write)
+    check_replaceable(options.output.path(), options.force)
+  })
 }
 
 fn list_moments(options: Moments) {
@@ -132,12 +145,20 @@ fn list_moments(options: Moments) {
 fn make_demo(options: Demo) {
   check_output(none, options.output.path(), options.force)
   frames = Int(options.minutes) * 60 * demo.rate
-  io.save_or_print(options.output.path(), write => demo.record(frames, write))
+  io.save_or_print(options.output.path(), write => {
+    demo.record(frames, write)
+    check_replaceable(options.output.path(), options.force)
+  })
 }
 
 // A slip such as swapping the two names mustn't cost anyone weeks of recording.
 fn check_output(input: Path?, output: Path?, force: Bool) {
   check_apart(input, output)
+  check_replaceable(output, force)
+}
+
+// A run can take hours, so this is asked again as it ends, in case the name has been taken since.
+fn check_replaceable(output: Path?, force: Bool) {
   target = output else return
   if not force and io.stat(target)?.kind == :file { fail BadOutput.exists }
 }

@@ -140,6 +140,13 @@ test "whatever fails, the output is the old file or the whole new one" with scen
   })
 }
 
+test "whatever fails, a restored recording is the old file or the whole new one" with scenarios {
+  with_recording(10, () => {
+    expect run_command(encode_it).exit_code == 0
+    check_all_or_nothing("decode coded raw --force")
+  })
+}
+
 test "a run that can't print its report leaves the old output as it was" with scenarios {
   with_recording(10, () => {
     write_file("coded", "an older file")
@@ -147,6 +154,24 @@ test "a run that can't print its report leaves the old output as it was" with sc
     process.close_output()
     expect process.wait_for_exit(10s) == 1
     expect contents("coded") == "an older file".bytes
+  })
+}
+
+test "a run doesn't replace a file that another run saved while it was reading" with scenarios {
+  (command, input) =
+    each(("encode - out --rate 800 --scale 1 --error 9", "raw"), ("decode - out", "coded"))
+  with_recording(10, () => {
+    expect run_command(encode_it).exit_code == 0
+    slow = start_command(command)
+    slow.type_bytes(contents(input))
+    expect slow.wait_for_exit(1s) is none
+
+    expect run_command("decode coded out --csv") == CommandResult {}
+    saved = contents("out")
+    slow.close_input()
+    expect slow.wait_for_exit(10s) == 1
+    expect slow.stderr() == "threephase: the output already exists; use --force to replace it\n"
+    expect contents("out") == saved
   })
 }
 
