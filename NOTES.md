@@ -30,6 +30,8 @@
   million. A wheel is tracked if it makes 1 to 64 turns in a block, so a generator below about 8 to
   16 Hz is coded directly.
 - Swapped wires are tracked, and show as negative Hz.
+- A single live phase is tracked too. It has no direction, so a new lock on it shows as positive Hz.
+  But if all three wires carry nearly the same voltage, there's no wheel, and they're coded directly.
 - Ripples above half the sample rate aren't modeled, so they cost corrections.
 - The coder starts afresh every 262,144 samples on a wire. That costs a few dozen bytes, so a quiet
   recording lists those seconds, as "new segment".

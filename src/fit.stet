@@ -57,6 +57,7 @@ pub fn Fit.holds(self) -> Bool { @size() < 1 << 16 and 8 * @energy < @wheel_ener
 // Makes the likeliest and cheapest changes first, and stops once only noise is left.
 // `coasted` is how many frames the wheel has run since it was last steered.
 pub fn Fit.settle(edit self, coasted: Size) {
+  energy_at_first = @energy
   for round in 0..max_rounds {
     @steer(if round == 0 { coasted } else { 0 })
     if @is_down_to_noise() {
@@ -68,7 +69,8 @@ pub fn Fit.settle(edit self, coasted: Size) {
 
     if @reshape(0, 1) { continue }
 
-    is_hopeless = @energy > @wheel_energy()
+    // Ripples can outweigh a wheel that's far out of balance, so progress counts for hope too.
+    is_hopeless = @energy > max(@wheel_energy(), energy_at_first / 8)
     if is_hopeless or not @reshape(2, max_order) { break }
   }
 

@@ -7,6 +7,7 @@ import ./model { Model }
 import ./samples { wire_count }
 import ./settings { Tolerance }
 import ./shape { Shape, size_term }
+import ./turns
 import ./wheel { BlockBits, Precision, Steer, Wheel }
 
 // The quarter turns that a wheel may make in a block and still be tracked. With less than a whole
@@ -55,9 +56,26 @@ fn Tracker.follow(edit self, wheel: Wheel, shape: Shape, block: [i16], frame: Si
 }
 
 // Looks for a wheel, starting from a rough count of its turns. Returns none if there isn't one.
+// Each segment starts with this, so it should find any wheel that `follow` can stay with.
 fn Tracker.lock(edit self, spread: Spread, block: [i16], frame: Size) -> Changes? {
   if spread.reach <= @tolerance { return none }
-  quarters = count_quarter_turns(block, spread.means)
+
+  turned = turns.count_quarters(block, spread.means)
+  if @lock_at(turned, spread, block, frame) is some(changes) { return changes }
+
+  // That count means nothing if only one phase is live, but a wire's swings still give the speed.
+  wire = spread.widest_wire
+  swung = try turns.count_quarters_on_wire(block, wire, spread.means[wire], spread.reach)
+  @lock_at(if turned < 0 { -swung } else { swung }, spread, block, frame)
+}
+
+fn Tracker.lock_at(
+  edit self,
+  quarters: Int,
+  spread: Spread,
+  block: [i16],
+  frame: Size,
+) -> Changes? {
   if not can_track(quarters) { return none }
 
   precision = precision_for(spread.reach, @tolerance)
@@ -88,31 +106,8 @@ fn precision_for(size: Int, tolerance: Tolerance) -> Precision {
   max(u64(16 * size / (tolerance + 1)).bit_width(), 6)
 }
 
-// Places each frame on a plane (the Clarke transform), and counts its moves from one quadrant to
-// the next. Moves backward count as negative, so jitter cancels out, and swapped wires are tracked
-// too.
-fn count_quarter_turns(block: [i16], means: Levels) -> Int {
-  var quarters = 0, last = quadrant(block, means)
-  for frame in block.chunks(wire_count) {
-    next = quadrant(frame, means)
-    quarters += [0, 1, 0, -1][(next - last) & 3]
-    last = next
-  }
-
-  quarters
-}
-
-inline fn quadrant(frame: [i16], means: Levels) -> Int {
-  a = Int(frame[0]) - means[0]
-  b = Int(frame[1]) - means[1]
-  c = Int(frame[2]) - means[2]
-  is_left = 2 * a < b + c
-  is_below = b < c
-  2 * Int(is_below) + Int(is_left != is_below)
-}
-
 // Each wire's mean in a block, and the furthest that any sample is from its wire's mean.
-type Spread { means: Levels, reach: Int }
+type Spread { means: Levels, reach: Int, widest_wire: Size = 0 }
 
 fn Spread.of(block: [i16]) -> Spread {
   var spread = Spread { means: [0; wire_count], reach: 0 }
@@ -126,7 +121,8 @@ fn Spread.of(block: [i16]) -> Spread {
 
     mean = sum / (block.size / wire_count)
     spread.means[wire] = i16(mean)
-    spread.reach = max(spread.reach, max(highest - mean, mean - lowest))
+    reach = max(highest - mean, mean - lowest)
+    if reach > spread.reach { (spread.reach, spread.widest_wire) = (reach, wire) }
   }
 
   spread

@@ -78,6 +78,52 @@ test "when tracking is lost, samples are coded directly until it locks again" {
   expect modes(encoded) == "wwwddddwww"
 }
 
+// Codes a second segment's worth of what a first one has been following. Returns both.
+fn coded_twice(running_at: fn(F64) -> Running, blocks: Size) -> (Encoded, Encoded) {
+  var generator = Generator(3_200)
+  settings = Settings { rate: 3_200, scale: 0.02, tolerance: 100 }
+  first = encode(generator.record(blocks * 256, running_at), settings)
+  (first, encode(generator.record(blocks * 256, running_at), settings))
+}
+
+test "a lock isn't lost to a new segment, whichever wires are dead" {
+  live = each("100", "010", "001", "110", "101", "011")
+  var faulty = Running { ..healthy, hertz: each(50.0, 57.3), noise: each(0.0, 8.0) }
+  for wire in 0..3 {
+    if live[wire] == '0' { faulty.peaks[wire] = 0.0 }
+  }
+
+  (first, second) = coded_twice(
+    time => if time < 0.0799 { Running { ..healthy, hertz: faulty.hertz } } else { faulty },
+    blocks: 3,
+  )
+  expect modes(first).ends_with("w") and modes(second) == "www"
+  expect second.segment.payload.size <= 100
+
+  // No wires were swapped, so the report mustn't show negative Hz.
+  expect second.log.all(block => block.reading is some(reading) and reading.speed > 0)
+}
+
+test "it locks again if only one wire comes back" {
+  dead = Running { ..healthy, peaks: [0.0; 3] }
+  back = Running { ..healthy, hertz: each(14.0, 50.0, 60.0), peaks: [0.0, 16_260.0, 0.0] }
+  encoded = coded(time => if time < 0.1599 { dead } else { back }, frames: 5 * 64)
+  expect modes(encoded) == "ddwww"
+}
+
+// A wire that's cut off is fed through the loads, so it has a share of the live one's voltage.
+test "it locks when one phase feeds all three wires" {
+  (b, c) = each((-100, 0), (-50, -50), (50, 50), (75, 70))
+  var generator = Generator(3_200)
+  var samples = generator.record(3 * 256, _ => Running { ..healthy, hertz: 51.3, third: 0.15 })
+  for at in 0..samples.size by 3 {
+    samples[at + 1] = i16(Int(samples[at]) * b / 100)
+    samples[at + 2] = i16(Int(samples[at]) * c / 100)
+  }
+
+  expect modes(encode(samples, Settings { rate: 3_200, scale: 0.02, tolerance: 100 })) == "www"
+}
+
 test "a generator that runs down is tracked until it's too slow" {
   encoded = coded(time => Running { hertz: 20.0 - 5.0 * time }, frames: 50 * 64)
 
