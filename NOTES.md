@@ -34,6 +34,7 @@
   But if all three wires carry nearly the same voltage, there's no wheel, and they're coded directly.
 - Ripples above half the sample rate aren't modeled, so they cost corrections.
 - The coder starts afresh every 262,144 samples on a wire. That costs a few dozen bytes, so a quiet
-  recording lists those seconds, as "new segment".
+  recording lists those seconds, as "new segment". The last fresh start comes a block sooner if it
+  would otherwise leave too few samples to lock onto.
 - A moment's Hz and volts are the model's, and cover only the part of that second that was tracked.
 - Of two moments that cost the same, the earlier comes first.

@@ -6,7 +6,7 @@ import ./moments { Ledger }
 import ./report { Report }
 import ./samples { frame_bytes }
 import ./segment { Encoded, FrameCount }
-import ./settings { Settings }
+import ./settings { Rate, Settings }
 
 // Coded segments are written out this many at a time.
 const batch_size = 64
@@ -23,7 +23,7 @@ pub fn encode(
   write: fn([u8]) fails io.Error,
 ) -> Report {
   var file = FileWriter(), ledger = Ledger(settings.rate, moment_count)
-  var source = Source { input, segment_bytes: segment_frames * frame_bytes }
+  var source = Source(input, segment_frames, settings.rate)
   write(file.header(settings))
   loop {
     (batch, rest) = encode_batch(source, settings)
@@ -52,7 +52,17 @@ fn encode_batch(take source: Source, settings: Settings) -> (List<Encoded>, Sour
   )
 }
 
-type Source { input: io.Reader, segment_bytes: Size, left_in_batch: Size = 0 }
+type Source { input: io.Reader, segment_bytes: Size, block_bytes: Size, left_in_batch: Size = 0 }
+
+fn Source.new(take input: io.Reader, segment_frames: FrameCount, rate: Rate) -> Source {
+  // Only tests have segments of less than two blocks.
+  block_frames = min(1 << segment.block_bits_for(rate), segment_frames / 2)
+  Source {
+    input,
+    segment_bytes: segment_frames * frame_bytes,
+    block_bytes: block_frames * frame_bytes,
+  }
+}
 
 // Returns the bytes of the next segment, or none at the end of the batch or of the recording.
 fn Source.next(edit self) -> List<u8>? {
@@ -61,12 +71,21 @@ fn Source.next(edit self) -> List<u8>? {
 
   var raw = List<u8>()
   raw.reserve(@segment_bytes)
-  while raw.size < @segment_bytes and @input.fill(1) > 0 {
-    count = min(@input.buffered().size, @segment_bytes - raw.size)
-    raw.extend(@input.buffered()[..count])
-    @input.skip(count)
-  }
+  @fill(edit raw, @segment_bytes - @block_bytes)
+
+  // It takes a whole block to lock. If the last segment would have less, it gets one from this one.
+  left = @input.fill(2 * @block_bytes)
+  if not @block_bytes < left < 2 * @block_bytes { @fill(edit raw, @segment_bytes) }
 
   if raw.size % frame_bytes != 0 { fail PartialFrame { bytes: raw.size % frame_bytes } }
   if raw.is_empty() { none } else { raw }
+}
+
+// Reads until `raw` has this size, or the recording ends.
+fn Source.fill(edit self, edit raw: List<u8>, size: Size) {
+  while raw.size < size and @input.fill(1) > 0 {
+    count = min(@input.buffered().size, size - raw.size)
+    raw.extend(@input.buffered()[..count])
+    @input.skip(count)
+  }
 }

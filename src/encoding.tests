@@ -2,28 +2,39 @@ import system { FakeDisk }
 import ./decoding { Span }
 import ./elapsed { Elapsed }
 import ./file_format { FileReader }
+import ./generator { Generator, Running }
+import ./settings { Tolerance }
 
 with Fs, Disk, FileInfo, FileControl = FakeDisk.new()
 
 fn counting(frames: Size) -> List<u8> { samples.to_bytes(List.filled_by(3 * frames, i => i16(i))) }
 
-// Codes a recording exactly, in segments of two frames, at one frame a millisecond.
-fn round_trip(raw: [u8], span: Span) -> List<u8> {
+// Codes a recording into the file `coded`, at one frame a millisecond. A block has 64 frames.
+fn code(raw: [u8], tolerance: Tolerance, segment_frames: FrameCount) -> Report {
   Fs.files["raw"] = copy raw
-  var coded = List<u8>(), restored = List<u8>()
-  settings = Settings { rate: 1_000, scale: 1, tolerance: 0 }
-  _ = encode(
+  var coded = List<u8>()
+  settings = Settings { rate: 1_000, scale: 1, tolerance }
+  report = encode(
     io.reader("raw"),
     settings,
-    moment_count: 0,
-    segment_frames: 2,
+    moment_count: 1,
+    segment_frames: segment_frames,
     part => coded.extend(part),
   )
-
   Fs.files["coded"] = coded
-  var file = FileReader(io.reader("coded"))
+  report
+}
+
+fn restore(span: Span) -> List<u8> {
+  var file = FileReader(io.reader("coded")), restored = List<u8>()
   decoding.decode(edit file, span, :raw, part => restored.extend(part))
   restored
+}
+
+// Codes a recording exactly, in segments of two frames.
+fn round_trip(raw: [u8], span: Span) -> List<u8> {
+  _ = code(raw, tolerance: 0, segment_frames: 2)
+  restore(span)
 }
 
 test "frames keep their number and order across the edges of segments and batches" {
@@ -37,4 +48,12 @@ test "a span is that part of the whole, wherever its ends fall" {
   to = from + each(1, 2, 3, 17, 30)
   span = Span { from: Elapsed { milliseconds: from }, to: Elapsed { milliseconds: to } }
   expect round_trip(raw, span) == raw[6 * from..6 * min(to, 21)]
+}
+
+test "a recording that ends just after a segment does isn't taken for a lost lock" {
+  var generator = Generator(1_000)
+  original = generator.record(256 + each(0, 1, 63, 64, 65), _ => Running {})
+  report = code(samples.to_bytes(original), tolerance: 100, segment_frames: 256)
+  expect (report.ledger.losses, report.ledger.direct_frames) == (0, 0)
+  expect samples.is_within(samples.from_bytes(restore(Span {})), original, 100)
 }

@@ -98,4 +98,4 @@ fn write_blocks(samples: [i16], settings: Settings) -> List<u8> {
 }
 
 // At any usual rate a block lasts from 1/16 to 1/8 of a second, which is a few turns of the wheel.
-fn block_bits_for(rate: Rate) -> BlockBits { u64(rate / 16).bit_width().clamp(6, 16) }
+pub fn block_bits_for(rate: Rate) -> BlockBits { u64(rate / 16).bit_width().clamp(6, 16) }

@@ -29,3 +29,7 @@ def expect_tracked(recording):
 
 # Wires A and C go dead at 70 s, and B runs on into a third segment.
 expect_tracked(running(70 * RATE, [16260] * 3) + running(100 * RATE, [0, 16260, 0]))
+
+# The recording ends less than a block, or just a block, after a full segment.
+for extra in [0, 1, 255, 256]:
+    expect_tracked(running((1 << 18) + extra, [16260] * 3))
