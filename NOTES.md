@@ -36,5 +36,7 @@
 - The coder starts afresh every 262,144 samples on a wire. That costs a few dozen bytes, so a quiet
   recording lists those seconds, as "new segment". The last fresh start comes a block sooner if it
   would otherwise leave too few samples to lock onto.
+- Every byte of the file but its header and its end is charged to some second. A block's go to the
+  second that it starts in.
 - A moment's Hz and volts are the model's, and cover only the part of that second that was tracked.
 - Of two moments that cost the same, the earlier comes first.

@@ -11,5 +11,5 @@ test "changes are read back as they were written" (generated: List<Changes>) {
 
   var decoder = Decoder(bytes), reader = ChangeCoder()
   for changes in blocks { expect reader.read(edit decoder) == changes }
-  expect decoder.is_at_end()
+  expect decoder.position == bytes.size
 }

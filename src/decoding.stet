@@ -7,9 +7,9 @@ import ./file_format { BadFile, FileReader }
 import ./moments { Ledger }
 import ./range_coder { Malformed }
 import ./report { Report }
-import ./samples { wire_count }
+import ./samples { spells, wire_count }
 import ./segment { Decoded, Segment }
-import ./settings { Settings }
+import ./settings { Rate, Settings }
 
 // This many segments are decoded at once.
 const batch_size = 8
@@ -20,11 +20,26 @@ const endless = 1 << 56
 // A segment, and the frame of the recording that it starts at.
 type Placed { segment: Segment, start: Size }
 
+spec fn Placed.end(self) -> Int { @start + @segment.frames }
+
 // CSV has the time and the three voltages of a frame on each line.
 pub type Format = raw | csv
 
 // The frames from one time up to another. Either end may be left open.
 pub data Span { from: Elapsed? = none, to: Elapsed? = none }
+
+// Returns the span's first frame, and the one after its last.
+fn Span.frames(self, rate: Rate) -> (Size, Size) {
+  claim every frame in 0..endless { (result.0 <= frame < result.1) == @has(frame, rate) }
+
+  first = if @from is some(from) { from.frames(rate) else endless } else { 0 }
+  (first, @to?.frames(rate) else endless)
+}
+
+spec fn Span.has(self, frame: Int, rate: Int) -> Bool {
+  has_begun = if @from is some(from) { not from.is_after(frame, rate) } else { true }
+  has_begun and if @to is some(to) { to.is_after(frame, rate) } else { true }
+}
 
 // The span starts after the last frame of a recording this long.
 pub data PastTheEnd { length: Elapsed }
@@ -32,9 +47,13 @@ pub data PastTheEnd { length: Elapsed }
 // Passes a span of the restored recording to `write`, a part at a time. It reads no further than it
 // needs to, so it can restore what comes before any damage.
 pub fn decode(edit file: FileReader, span: Span, format: Format, write: fn([u8]) fails io.Error) {
+  // A file that was cut short within the span never passes for a whole one.
+  claim if succeeds and not file.has_ended {
+    every frame in file.frames..endless { not span.has(frame, old file.settings.rate) }
+  }
+
   settings = file.settings
-  first = if span.from is some(from) { frames_before(from, settings) } else { 0 }
-  end = if span.to is some(to) { frames_before(to, settings) } else { endless }
+  (first, end) = span.frames(settings.rate)
 
   if format == :csv { write("seconds,a,b,c\n") }
   while next_batch(edit file, first, end) is some(batch) {
@@ -60,14 +79,29 @@ pub fn survey(edit file: FileReader, moment_count: Size) -> Report {
   Report { settings, coded_bytes: file.bytes_read(), ledger }
 }
 
-fn frames_before(time: Elapsed, settings: Settings) -> Size {
-  time.frames(settings.rate) else endless
-}
-
 // Returns the next segments that have any frames from `first` up to `end`.
 fn next_batch(edit file: FileReader, first: Size, end: Size) -> List<Placed>? {
+  // A batch takes up where the last one left off, and has no gaps.
+  claim if succeeds and result is some(batch) {
+    batch.size > 0
+      and old file.frames <= batch[0].start <= max(old file.frames, first)
+      and batch[batch.size - 1].end() == file.frames
+      and every i in 1..batch.size { batch[i].start == batch[i - 1].end() }
+  }
+
+  // The batches only stop at the end of the span, or at the file's proper end.
+  claim if succeeds and result is none {
+    (file.frames >= end or file.has_ended) and file.frames <= max(old file.frames, first)
+  }
+
   var batch = List<Placed>()
   while batch.size < batch_size and file.frames < end {
+    invariant if batch.size > 0 {
+      batch[batch.size - 1].end() == file.frames and file.frames > first
+    }
+
+    invariant every i in 1..batch.size { batch[i].start == batch[i - 1].end() }
+
     start = file.frames
     next = file.next() else break
     if file.frames > first { batch.push(Placed { segment: next, start }) }
@@ -83,6 +117,14 @@ fn Placed.decode(self, settings: Settings) -> Decoded {
 }
 
 fn Placed.restore(self, first: Size, end: Size, format: Format, settings: Settings) -> List<u8> {
+  // It gives the frames that are both in the segment and in the span.
+  spec low = max(first, @start) - @start
+  spec high = min(end, @end()) - @start
+  claim if succeeds and format == :raw {
+    0 <= low <= high
+      and spells(result, segment.decode(@segment, settings).samples[3 * low..3 * high])
+  }
+
   decoded = @decode(settings)
   skipped = max(first - @start, 0)
   wanted = decoded.samples[skipped * wire_count..min(end - @start, @segment.frames) * wire_count]

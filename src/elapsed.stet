@@ -7,11 +7,22 @@ pub data Elapsed { milliseconds: Int } where milliseconds >= 0
 
 // Returns a frame's time, rounded down.
 pub fn Elapsed.at_frame(frame: Size, rate: Rate) -> Elapsed {
+  claim result.milliseconds * rate <= frame * 1_000 < (result.milliseconds + 1) * rate
+
   Elapsed { milliseconds: frame * 1_000 / rate }
+}
+
+// Frame 0 is sampled at time 0, and each later one 1 / rate of a second after the last.
+pub spec fn Elapsed.is_after(self, frame: Int, rate: Int) -> Bool {
+  frame * 1_000 < @milliseconds * rate
 }
 
 // Counts the frames that come before this time. None means more than any recording could have.
 pub fn Elapsed.frames(self, rate: Rate) -> Size? {
+  claim every frame: Size {
+    @is_after(frame, rate) == if result is some(count) { frame < count } else { true }
+  }
+
   Size.of((i128(@milliseconds) * rate + 999) / 1_000)
 }
 

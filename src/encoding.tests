@@ -3,24 +3,21 @@ import ./decoding { Span }
 import ./elapsed { Elapsed }
 import ./file_format { FileReader }
 import ./generator { Generator, Running }
-import ./settings { Tolerance }
 
 with Fs, Disk, FileInfo, FileControl = FakeDisk.new()
 
 fn counting(frames: Size) -> List<u8> { samples.to_bytes(List.filled_by(3 * frames, i => i16(i))) }
 
-// Codes a recording into the file `coded`, at one frame a millisecond. A block has 64 frames.
-fn code(raw: [u8], tolerance: Tolerance, segment_frames: FrameCount) -> Report {
+// A frame lasts a millisecond, and a block has 64 of them.
+const exact = Settings { rate: 1_000, scale: 1, tolerance: 0 }
+const all_moments = 1_000
+
+// Codes a recording into the file `coded`.
+fn code(raw: [u8], settings: Settings, segment_frames: FrameCount) -> Report {
   Fs.files["raw"] = copy raw
   var coded = List<u8>()
-  settings = Settings { rate: 1_000, scale: 1, tolerance }
-  report = encode(
-    io.reader("raw"),
-    settings,
-    moment_count: 1,
-    segment_frames: segment_frames,
-    part => coded.extend(part),
-  )
+  report =
+    encode(io.reader("raw"), settings, all_moments, segment_frames, part => coded.extend(part))
   Fs.files["coded"] = coded
   report
 }
@@ -33,7 +30,7 @@ fn restore(span: Span) -> List<u8> {
 
 // Codes a recording exactly, in segments of two frames.
 fn round_trip(raw: [u8], span: Span) -> List<u8> {
-  _ = code(raw, tolerance: 0, segment_frames: 2)
+  _ = code(raw, exact, segment_frames: 2)
   restore(span)
 }
 
@@ -53,7 +50,20 @@ test "a span is that part of the whole, wherever its ends fall" {
 test "a recording that ends just after a segment does isn't taken for a lost lock" {
   var generator = Generator(1_000)
   original = generator.record(256 + each(0, 1, 63, 64, 65), _ => Running {})
-  report = code(samples.to_bytes(original), tolerance: 100, segment_frames: 256)
+  report =
+    code(samples.to_bytes(original), Settings { ..exact, tolerance: 100 }, segment_frames: 256)
   expect (report.ledger.losses, report.ledger.direct_frames) == (0, 0)
   expect samples.is_within(samples.from_bytes(restore(Span {})), original, 100)
+}
+
+// At this rate the blocks are over three seconds apart, so none is left out for a costlier
+// neighbor.
+test "the moments account for all of the file but its header and its end" {
+  report = code(counting(each(1, 128, 300)), Settings { ..exact, rate: 20 }, segment_frames: 128)
+  size = Fs.files["coded"].size
+  expect report.coded_bytes == size
+  expect report.ledger.moments().sum(moment => moment.bytes) == size - 22 - 12
+
+  var file = FileReader(io.reader("coded"))
+  expect decoding.survey(edit file, all_moments).text() == report.text()
 }

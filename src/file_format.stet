@@ -15,7 +15,7 @@
 // catches a segment that's missing, out of order or from another file.
 import crc { crc32 }
 import io
-import ./segment { FrameCount, Segment }
+import ./segment { FrameCount, Segment, framing_size }
 import ./settings { Rate, Scale, Settings, Volts }
 
 const signature: [u8; 4] = ['3', 'P', 'W', 1]
@@ -42,6 +42,8 @@ pub fn FileWriter.header(edit self, settings: Settings) -> List<u8> {
 }
 
 pub fn FileWriter.segment(edit self, segment: Segment) -> List<u8> {
+  claim result.size == framing_size + segment.payload.size
+
   @seal(framed(segment.frames, segment.payload))
 }
 
@@ -64,7 +66,7 @@ pub type FileReader {
   checksum: u32,
   pub readonly settings: Settings,
   pub readonly frames: Size = 0,
-  has_ended: Bool = false,
+  pub readonly has_ended: Bool = false,
 }
 
 pub fn FileReader.new(take input: io.Reader) -> FileReader {
@@ -91,6 +93,10 @@ pub fn FileReader.bytes_read(self) -> Size { @input.position() }
 
 // Returns none once the file has ended as it should.
 pub fn FileReader.next(edit self) -> Segment? {
+  claim if succeeds {
+    @frames == old @frames + (result?.frames else 0) and @has_ended == (result is none)
+  }
+
   if @has_ended { return none }
 
   @fill(segment_header_size)

@@ -125,8 +125,6 @@ pub fn Decoder.get_signed(edit self, edit odds: NumberOdds, plain: PlainBits = 0
   if magnitude == 0 { 0 } else { magnitude * (1 - 2 * @get_plain(1)) }
 }
 
-pub fn Decoder.is_at_end(self) -> Bool { @position == @bytes.size }
-
 inline fn Decoder.get_plain(edit self, count: PlainBits) -> Int {
   share = @range >> count
   number = @offset / share

@@ -27,7 +27,7 @@ fn reads_as(bytes: [u8], items: [Item]) -> Bool {
     if not is_same { return false }
   }
 
-  decoder.is_at_end()
+  decoder.position == bytes.size
 }
 
 test "what's written is read back, and needs every byte" (items: List<Item>) {

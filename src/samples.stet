@@ -5,16 +5,26 @@ import ./settings { Tolerance }
 pub const wire_count = 3
 pub const frame_bytes = 2 * wire_count
 
+// A sample is two bytes, the low one first, in two's complement.
+pub spec fn spells(raw: [u8], samples: [i16]) -> Bool {
+  raw.size == 2 * samples.size
+    and every i in 0..samples.size { samples[i] == value_of(raw[2 * i], raw[2 * i + 1]) }
+}
+
+spec fn value_of(low: Int, high: Int) -> Int {
+  low + 256 * (if high < 128 { high } else { high - 256 })
+}
+
 pub fn from_bytes(raw: [u8]) -> List<i16> {
   require raw.size % 2 == 0
 
-  claim 2 * result.size == raw.size
+  claim spells(raw, result)
 
   raw.load_le16s(bits => i16.wrap(bits))
 }
 
 pub simd fn to_bytes(samples: [i16]) -> List<u8> {
-  claim result.size == 2 * samples.size
+  claim spells(result, samples)
 
   var raw = List.filled(2 * samples.size, u8(0))
   for i, sample in samples { raw.store_le16(2 * i, u16.wrap(sample)) }

@@ -15,7 +15,11 @@ pub type FrameCount = Int where 1 <= it <= max_frames
 
 pub data Segment { frames: FrameCount, payload: List<u8> }
 
-// What happened in a block, and how many bytes it took.
+// The file has this many bytes around each payload.
+pub const framing_size = 12
+
+// What happened in a block, and how many bytes it took. The first block of a segment is also
+// charged for starting it.
 pub data BlockLog {
   frames: Size,
   bytes: Size,
@@ -48,26 +52,37 @@ pub fn encode(samples: [i16], settings: Settings) -> Encoded {
 pub fn decode(segment: Segment, settings: Settings) -> Decoded {
   claim if succeeds { result.samples.size == 3 * segment.frames }
 
+  // The blocks account for every frame, and for every byte that the segment takes in the file.
+  claim if succeeds { result.log.sum(block => block.frames) == segment.frames }
+  claim if succeeds {
+    result.log.sum(block => block.bytes) == framing_size + segment.payload.size
+  }
+
   block_bits = block_bits_for(settings.rate)
   var decoder = Decoder(segment.payload), model = Model()
   var change_coder = ChangeCoder(), correction_coder = CorrectionCoder(settings.tolerance)
   var samples = List.filled(segment.frames * wire_count, i16(0)), log = List<BlockLog>()
-  for start in 0..samples.size by wire_count << block_bits {
-    edit block = samples[start..min(start + (wire_count << block_bits), samples.size)]
-    frames = block.size / wire_count
-    first_byte = decoder.position
+  var frame = 0, charged = 0
+  while frame < segment.frames {
+    invariant charged == log.sum(entry => entry.bytes)
+    invariant frame == 0 or charged == framing_size + decoder.position
+
+    frames = min(1 << block_bits, segment.frames - frame)
+    edit block = samples[frame * wire_count..(frame + frames) * wire_count]
 
     changes = change_coder.read(edit decoder)
     model.apply(changes, block_bits)
     model.predict(edit block)
     is_corrected = correction_coder.read(edit decoder, edit block)
 
-    bytes = decoder.position - first_byte
+    bytes = framing_size + decoder.position - charged
     log.push(BlockLog { frames, bytes, changes, is_corrected, reading: model.reading() })
     model.advance(frames)
+    frame += frames
+    charged += bytes
   }
 
-  if not decoder.is_at_end() { fail Malformed {} }
+  if decoder.position != segment.payload.size { fail Malformed {} }
   Decoded { samples, log }
 }
 
