@@ -1,5 +1,6 @@
 // An adaptive binary range coder. It learns the odds of each kind of decision as it goes, so an
 // answer that's nearly always the same, such as "nothing changed", costs a tiny part of a bit.
+part format/range_coder
 
 const full_range = 1 << 32
 const least_range = 1 << 24
@@ -12,6 +13,7 @@ pub data Malformed {}
 
 // The chance that a decision is false, out of 65,536. It moves quickly at first, and then settles.
 pub type Odds { of_false: u16 = 1 << 15, seen: u8 = 0 }
+  claim @of_false > 0
 
 pub fn Odds.new() -> Odds { Odds {} }
 
@@ -34,10 +36,21 @@ pub fn NumberOdds.new() -> NumberOdds { NumberOdds { is_wider: [Odds {}; max_num
 pub type PlainBits = Int where 0 <= it <= max_plain_bits
 
 pub type Encoder { bytes: List<u8> = [], low: Int = 0, range: Int = full_range }
+  claim least_range <= @range <= full_range and has_room(@bytes, @low, @range)
 
-pub fn Encoder.new() -> Encoder { Encoder {} }
+pub fn Encoder.new() -> Encoder {
+  claim every coded: List<u8> { result.cursor(coded) == Cursor.at_start(coded) }
+
+  Encoder {}
+}
 
 pub inline fn Encoder.put(edit self, edit odds: Odds, decision: Bool) {
+  claim every coded: List<u8> {
+    if @cursor(coded) is some(next) {
+      (old self).cursor(coded)?.decision(old odds) == (decision, odds, next)
+    }
+  }
+
   share = odds.share(@range)
   if decision { @narrow(share, @range - share) } else { @narrow(0, share) }
   odds.learn(decision)
@@ -60,47 +73,91 @@ pub fn Encoder.put_signed(edit self, edit odds: NumberOdds, number: Int, plain: 
 }
 
 pub fn Encoder.finish(take self) -> List<u8> {
-  for _ in 0..4 { @shift_out() }
+  claim @cursor(result)?.position == result.size
+
+  for _ in 0..4 { shift_out(edit @bytes, edit @low) }
   @bytes
 }
 
 // Writes a number's lowest bits, each at even odds.
 inline fn Encoder.put_plain(edit self, number: Int, count: PlainBits) {
+  claim every coded: List<u8> {
+    if @cursor(coded) is some(next) {
+      (old self).cursor(coded)?.plain(count) == (number & ((1 << count) - 1), next)
+    }
+  }
+
   share = @range >> count
   @narrow((number & ((1 << count) - 1)) * share, share)
 }
 
 inline fn Encoder.narrow(edit self, skipped: Int, kept: Int) {
+  proved require 0 <= skipped, 0 < kept <= @range - skipped
+  claim every coded: List<u8> {
+    if @cursor(coded) is some(next) {
+      (old self).cursor(coded) is some(start)
+        and 0 <= start.offset - skipped < kept
+        and start.range == old @range
+        and start.narrowed(skipped, kept) == next
+    }
+  }
+
   @low += skipped
   @range = kept
   while @range < least_range {
-    @shift_out()
+    invariant 0 < @range <= full_range and has_room(@bytes, @low, @range)
+    invariant every coded: List<u8> {
+      if cursor_in(coded, @bytes, @low, @range) is some(now) {
+        cursor_in(coded, old @bytes, old @low + skipped, kept) is some(start)
+          and start.refilled() == now.refilled()
+      }
+    }
+
+    shift_out(edit @bytes, edit @low)
     @range <<= 8
   }
 }
 
 // Writes the top byte of `low`, after carrying any overflow into the bytes before it.
-fn Encoder.shift_out(edit self) {
-  if @low >= full_range {
-    for i in reverse 0..@bytes.size {
-      @bytes[i] = @bytes[i] +% 1
-      if @bytes[i] != 0 { break }
-    }
-  }
+fn shift_out(edit bytes: List<u8>, edit low: Int) {
+  proved require has_room(bytes, low, 1)
+  claim bytes.size == old bytes.size + 1 and 0 <= low < full_range
+  claim low == old low % least_range * 256
+  claim floor_of(bytes, low) == 256 * floor_of(old bytes, old low)
 
-  @bytes.push(u8.wrap(@low >> 24))
-  @low = (@low % least_range) << 8
+  if low >= full_range { add_one(edit bytes) }
+  bytes.push(u8.wrap(low >> 24))
+  low = (low % least_range) << 8
+}
+
+fn add_one(edit bytes: [u8]) {
+  proved require big_endian(bytes) + 1 < pow256(bytes.size)
+  claim big_endian(bytes) == big_endian(old bytes) + 1
+
+  for i in reverse 0..bytes.size {
+    invariant big_endian(bytes) + pow256(bytes.size - i) == big_endian(old bytes) + 1
+
+    proof digit_changes(bytes, i, bytes[i] +% 1)
+    bytes[i] = bytes[i] +% 1
+    if bytes[i] != 0 { break }
+  }
 }
 
 // `offset` is how far the coded value is above the encoder's `low`. It's always below `range`.
 pub type Decoder { bytes: [u8], pub readonly position: Size, offset: Int, range: Int = full_range }
 
 pub fn Decoder.new(bytes: [u8]) -> Decoder {
+  claim if Cursor.at_start(bytes) is some(start) { succeeds and result.cursor() == start }
+
   offset = bytes.be32(0) else fail Malformed {}
   Decoder { bytes, position: 4, offset }
 }
 
 pub inline fn Decoder.get(edit self, edit odds: Odds) -> Bool {
+  claim if (old self).cursor().decision(old odds) is some(meant) {
+    succeeds and meant == (result, odds, @cursor())
+  }
+
   share = odds.share(@range)
   decision = @offset >= share
   if decision { @narrow(share, @range - share) } else { @narrow(0, share) }
@@ -126,6 +183,10 @@ pub fn Decoder.get_signed(edit self, edit odds: NumberOdds, plain: PlainBits = 0
 }
 
 inline fn Decoder.get_plain(edit self, count: PlainBits) -> Int {
+  claim if (old self).cursor().plain(count) is some(meant) {
+    succeeds and meant == (result, @cursor())
+  }
+
   share = @range >> count
   number = @offset / share
   if number >= 1 << count { fail Malformed {} }
@@ -134,9 +195,15 @@ inline fn Decoder.get_plain(edit self, count: PlainBits) -> Int {
 }
 
 inline fn Decoder.narrow(edit self, skipped: Int, kept: Int) {
+  claim if (old self).cursor().narrowed(skipped, kept) is some(next) {
+    succeeds and @cursor() == next
+  }
+
   @offset -= skipped
   @range = kept
   while @range < least_range {
+    invariant @cursor().refilled() == (old self).cursor().narrowed(skipped, kept)
+
     byte = @bytes.get(@position) else fail Malformed {}
     @position += 1
     @offset = (@offset << 8) | byte
