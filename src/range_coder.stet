@@ -35,6 +35,8 @@ pub fn NumberOdds.new() -> NumberOdds { NumberOdds { is_wider: [Odds {}; max_num
 // How many of a number's low bits are too random to be worth learning.
 pub type PlainBits = Int where 0 <= it <= max_plain_bits
 
+type Width = Int where 0 <= it <= max_number_bits
+
 pub type Encoder { bytes: List<u8> = [], low: Int = 0, range: Int = full_range }
   claim least_range <= @range <= full_range and has_room(@bytes, @low, @range)
 
@@ -59,14 +61,24 @@ pub inline fn Encoder.put(edit self, edit odds: Odds, decision: Bool) {
 pub fn Encoder.put_unsigned(edit self, edit odds: NumberOdds, number: Int) {
   require 0 <= number < 1 << max_number_bits
 
-  width = u64(number).bit_width()
-  for i in 0..min(width + 1, max_number_bits) { @put(edit odds.is_wider[i], i < width) }
-  for at in 0..width - 1 by max_plain_bits {
-    @put_plain(number >> at, min(width - 1 - at, max_plain_bits))
+  claim every coded: List<u8> {
+    if @cursor(coded) is some(next) {
+      (old self).cursor(coded)?.unsigned(old odds) == (number, odds, next)
+    }
   }
+
+  width = u64(number).bit_width()
+  @put_width(edit odds, width)
+  @put_of_width(number, width)
 }
 
 pub fn Encoder.put_signed(edit self, edit odds: NumberOdds, number: Int, plain: PlainBits = 0) {
+  claim every coded: List<u8> {
+    if @cursor(coded) is some(next) {
+      (old self).cursor(coded)?.signed(old odds, plain) == (number, odds, next)
+    }
+  }
+
   @put_unsigned(edit odds, number.abs() >> plain)
   if plain > 0 { @put_plain(number.abs(), plain) }
   if number != 0 { @put_plain(Int(number < 0), 1) }
@@ -77,6 +89,37 @@ pub fn Encoder.finish(take self) -> List<u8> {
 
   for _ in 0..4 { shift_out(edit @bytes, edit @low) }
   @bytes
+}
+
+inline fn Encoder.put_width(edit self, edit odds: NumberOdds, width: Width) {
+  claim every coded: List<u8> {
+    if @cursor(coded) is some(next) {
+      (old self).cursor(coded)?.width(old odds, 0) == (width, odds, next)
+    }
+  }
+
+  for i in 0..width {
+    invariant every coded: List<u8> {
+      if @cursor(coded) is some(now) {
+        (old self).cursor(coded)?.width(old odds, 0) == now.width(odds, i)
+      }
+    }
+
+    @put(edit odds.is_wider[i], true)
+  }
+
+  if width < max_number_bits { @put(edit odds.is_wider[width], false) }
+}
+
+inline fn Encoder.put_of_width(edit self, number: Int, width: Width) {
+  proved require (1 << width) >> 1 <= number < 1 << width
+  claim every coded: List<u8> {
+    if @cursor(coded) is some(next) { (old self).cursor(coded)?.of_width(width) == (number, next) }
+  }
+
+  count = width - 1
+  if count > 0 { @put_plain(number, min(count, max_plain_bits)) }
+  if count > max_plain_bits { @put_plain(number >> max_plain_bits, count - max_plain_bits) }
 }
 
 // Writes a number's lowest bits, each at even odds.
@@ -166,20 +209,52 @@ pub inline fn Decoder.get(edit self, edit odds: Odds) -> Bool {
 }
 
 pub fn Decoder.get_unsigned(edit self, edit odds: NumberOdds) -> Int {
-  var width = 0
-  while width < max_number_bits and @get(edit odds.is_wider[width]) { width += 1 }
-  var number = (1 << width) >> 1
-  for at in 0..width - 1 by max_plain_bits {
-    number |= @get_plain(min(width - 1 - at, max_plain_bits)) << at
+  claim if (old self).cursor().unsigned(old odds) is some(meant) {
+    succeeds and meant == (result, odds, @cursor())
   }
 
-  number
+  @get_of_width(@get_width(edit odds))
 }
 
 pub fn Decoder.get_signed(edit self, edit odds: NumberOdds, plain: PlainBits = 0) -> Int {
+  claim if (old self).cursor().signed(old odds, plain) is some(meant) {
+    succeeds and meant == (result, odds, @cursor())
+  }
+
   var magnitude = @get_unsigned(edit odds) << plain
-  if plain > 0 { magnitude |= @get_plain(plain) }
+  if plain > 0 { magnitude += @get_plain(plain) }
   if magnitude == 0 { 0 } else { magnitude * (1 - 2 * @get_plain(1)) }
+}
+
+inline fn Decoder.get_width(edit self, edit odds: NumberOdds) -> Width {
+  claim if (old self).cursor().width(old odds, 0) is some(meant) {
+    succeeds and meant == (result, odds, @cursor())
+  }
+
+  for width in 0..max_number_bits {
+    invariant if (old self).cursor().width(old odds, 0) is some(meant) {
+      @cursor().width(odds, width) == meant
+    }
+
+    if not @get(edit odds.is_wider[width]) { return width }
+  }
+
+  max_number_bits
+}
+
+inline fn Decoder.get_of_width(edit self, width: Width) -> Int {
+  claim if (old self).cursor().of_width(width) is some(meant) {
+    succeeds and meant == (result, @cursor())
+  }
+
+  count = width - 1
+  var number = (1 << width) >> 1
+  if count > 0 { number += @get_plain(min(count, max_plain_bits)) }
+  if count > max_plain_bits {
+    number += @get_plain(count - max_plain_bits) << max_plain_bits
+  }
+
+  number
 }
 
 inline fn Decoder.get_plain(edit self, count: PlainBits) -> Int {

@@ -74,6 +74,47 @@ spec fn Cursor.plain(self, count: PlainBits) -> (Int, Cursor)? {
   if 0 <= number < 1 << count { (number, try @narrowed(number * share, share)) } else { none }
 }
 
+// Reads the rest of a number's width, which is known to be at least `least`.
+spec fn Cursor.width(self, odds: NumberOdds, least: Int) -> (Int, NumberOdds, Cursor)? {
+  decreases max_number_bits - least
+
+  if not 0 <= least < max_number_bits { return (least, odds, self) }
+  (is_wider, learned, next) = try @decision(odds.is_wider[least])
+  var all = odds
+  all.is_wider[least] = learned
+  if is_wider { next.width(all, least + 1) } else { (least, all, next) }
+}
+
+// Reads the bits below the top one, of a number that's this wide.
+spec fn Cursor.of_width(self, width: Int) -> (Int, Cursor)? {
+  opaque
+
+  if not 0 <= width <= max_number_bits { return none }
+  if width <= 1 { return (width, self) }
+  (low, middle) = try @plain(min(width - 1, 16))
+  (high, next) = if width > 17 { try middle.plain(width - 17) } else { (0, middle) }
+  ((1 << (width - 1)) + high * 65_536 + low, next)
+}
+
+pub spec fn Cursor.unsigned(self, odds: NumberOdds) -> (Int, NumberOdds, Cursor)? {
+  opaque
+
+  (width, learned, middle) = try @width(odds, 0)
+  (number, next) = try middle.of_width(width)
+  (number, learned, next)
+}
+
+pub spec fn Cursor.signed(self, odds: NumberOdds, plain: PlainBits) -> (Int, NumberOdds, Cursor)? {
+  opaque
+
+  (high, learned, at_low) = try @unsigned(odds)
+  (low, at_sign) = if plain > 0 { try at_low.plain(plain) } else { (0, at_low) }
+  magnitude = (high << plain) + low
+  if magnitude == 0 { return (0, learned, at_sign) }
+  (sign, next) = try at_sign.plain(1)
+  (if sign == 0 { magnitude } else { -magnitude }, learned, next)
+}
+
 proof fn digit_changes(bytes: [u8], at: Int, digit: u8) {
   require 0 <= at < bytes.size
   claim big_endian(bytes.with_item_at(at, digit))
