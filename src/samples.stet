@@ -3,6 +3,7 @@
 import ./settings { Tolerance }
 
 pub const wire_count = 3
+pub type Wire = Int where 0 <= it < wire_count
 pub const frame_bytes = 2 * wire_count
 
 // A sample is two bytes, the low one first, in two's complement.
