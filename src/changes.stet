@@ -1,5 +1,7 @@
 // What a block changes about the model, and how that's coded.
-import ./range_coder { Decoder, Encoder, Malformed, NumberOdds, Odds }
+part format/changes
+
+import ./range_coder { Cursor, Decoder, Encoder, Malformed, NumberOdds, Odds }
 import ./samples { wire_count }
 import ./shape { Term }
 import ./wheel { Precision, Steer }
@@ -41,58 +43,58 @@ pub type ChangeCoder {
 pub fn ChangeCoder.new() -> ChangeCoder { ChangeCoder {} }
 
 pub fn ChangeCoder.write(edit self, edit encoder: Encoder, changes: Changes) {
+  claim every coded: List<u8> {
+    if encoder.cursor(coded) is some(next) {
+      (old encoder).cursor(coded) is some(start)
+        and (old self).changes_at(start) == (changes, self, next)
+    }
+  }
+
   encoder.put(edit @is_empty, changes.is_empty())
   if changes.is_empty() { return }
 
-  encoder.put(edit @has_switch, changes.switch is not none)
-  if changes.switch is some(switch) { @write_switch(edit encoder, switch) }
-
-  encoder.put(edit @has_precision, changes.precision is not none)
-  if changes.precision is some(precision) { encoder.put_unsigned(edit @precision, precision) }
-
-  encoder.put_signed(edit @angle, changes.steer.angle)
-  encoder.put_signed(edit @speed, changes.steer.speed)
-  encoder.put_signed(edit @acceleration, changes.steer.acceleration)
-
-  encoder.put_unsigned(edit @term_count, changes.terms.size)
-  var next_index = 0
-  for change in changes.terms {
-    encoder.put_unsigned(edit @terms_skipped, change.term.index() - next_index)
-    encoder.put_signed(edit @amount, change.amount)
-    next_index = change.term.index() + 1
-  }
+  @write_switch(edit encoder, changes.switch)
+  @write_new_precision(edit encoder, changes.precision)
+  @write_steer(edit encoder, changes.steer)
+  @write_terms(edit encoder, changes.terms)
 }
 
 pub fn ChangeCoder.read(edit self, edit decoder: Decoder) -> Changes {
-  if decoder.get(edit @is_empty) { return Changes {} }
-
-  var changes = Changes {}
-  if decoder.get(edit @has_switch) { changes.switch = @read_switch(edit decoder) }
-  if decoder.get(edit @has_precision) { changes.precision = @read_precision(edit decoder) }
-
-  changes.steer.angle = read_i32(edit decoder, edit @angle)
-  changes.steer.speed = read_i32(edit decoder, edit @speed)
-  changes.steer.acceleration = read_i32(edit decoder, edit @acceleration)
-
-  var next_index = 0
-  for _ in 0..decoder.get_unsigned(edit @term_count) {
-    term = Term.at(next_index + decoder.get_unsigned(edit @terms_skipped)) else fail Malformed {}
-    changes.terms.push(TermChange { term, amount: read_i32(edit decoder, edit @amount) })
-    next_index = term.index() + 1
+  claim if (old self).changes_at((old decoder).cursor()) is some(meant) {
+    succeeds and meant == (result, self, decoder.cursor())
   }
 
-  changes
+  if decoder.get(edit @is_empty) { return Changes {} }
+
+  switch = @read_switch(edit decoder)
+  precision = @read_new_precision(edit decoder)
+  steer = @read_steer(edit decoder)
+  Changes { switch, precision, steer, terms: @read_terms(edit decoder) }
 }
 
-fn ChangeCoder.write_switch(edit self, edit encoder: Encoder, switch: Switch) {
-  encoder.put(edit @is_to_wheel, switch is :to_wheel(_))
-  match switch {
+fn ChangeCoder.write_switch(edit self, edit encoder: Encoder, switch: Switch?) {
+  claim every coded: List<u8> {
+    if encoder.cursor(coded) is some(next) {
+      (old encoder).cursor(coded) is some(start)
+        and (old self).switch_at(start) == (switch, self, next)
+    }
+  }
+
+  encoder.put(edit @has_switch, switch is not none)
+  chosen = switch else return
+  encoder.put(edit @is_to_wheel, chosen is :to_wheel(_))
+  match chosen {
     :to_wheel(precision) => encoder.put_unsigned(edit @precision, precision)
     :to_direct(levels) => for level in levels { encoder.put_signed(edit @level, level) }
   }
 }
 
-fn ChangeCoder.read_switch(edit self, edit decoder: Decoder) -> Switch {
+fn ChangeCoder.read_switch(edit self, edit decoder: Decoder) -> Switch? {
+  claim if (old self).switch_at((old decoder).cursor()) is some(meant) {
+    succeeds and meant == (result, self, decoder.cursor())
+  }
+
+  if not decoder.get(edit @has_switch) { return none }
   if decoder.get(edit @is_to_wheel) { return :to_wheel(@read_precision(edit decoder)) }
 
   var levels = [i16(0); wire_count]
@@ -101,6 +103,94 @@ fn ChangeCoder.read_switch(edit self, edit decoder: Decoder) -> Switch {
   }
 
   :to_direct(levels)
+}
+
+fn ChangeCoder.write_new_precision(edit self, edit encoder: Encoder, precision: Precision?) {
+  claim every coded: List<u8> {
+    if encoder.cursor(coded) is some(next) {
+      (old encoder).cursor(coded) is some(start)
+        and (old self).new_precision_at(start) == (precision, self, next)
+    }
+  }
+
+  encoder.put(edit @has_precision, precision is not none)
+  if precision is some(chosen) { encoder.put_unsigned(edit @precision, chosen) }
+}
+
+fn ChangeCoder.read_new_precision(edit self, edit decoder: Decoder) -> Precision? {
+  claim if (old self).new_precision_at((old decoder).cursor()) is some(meant) {
+    succeeds and meant == (result, self, decoder.cursor())
+  }
+
+  if decoder.get(edit @has_precision) { @read_precision(edit decoder) } else { none }
+}
+
+fn ChangeCoder.write_steer(edit self, edit encoder: Encoder, steer: Steer) {
+  claim every coded: List<u8> {
+    if encoder.cursor(coded) is some(next) {
+      (old encoder).cursor(coded) is some(start)
+        and (old self).steer_at(start) == (steer, self, next)
+    }
+  }
+
+  encoder.put_signed(edit @angle, steer.angle)
+  encoder.put_signed(edit @speed, steer.speed)
+  encoder.put_signed(edit @acceleration, steer.acceleration)
+}
+
+fn ChangeCoder.read_steer(edit self, edit decoder: Decoder) -> Steer {
+  claim if (old self).steer_at((old decoder).cursor()) is some(meant) {
+    succeeds and meant == (result, self, decoder.cursor())
+  }
+
+  angle = read_i32(edit decoder, edit @angle)
+  speed = read_i32(edit decoder, edit @speed)
+  Steer { angle, speed, acceleration: read_i32(edit decoder, edit @acceleration) }
+}
+
+fn ChangeCoder.write_terms(edit self, edit encoder: Encoder, terms: List<TermChange>) {
+  claim terms.size < 1 << 32
+  claim every coded: List<u8> {
+    if encoder.cursor(coded) is some(next) {
+      (old encoder).cursor(coded) is some(start)
+        and (old self).terms_at(start) == (terms, self, next)
+    }
+  }
+
+  encoder.put_unsigned(edit @term_count, terms.size)
+  var next_index = 0
+  for i, change in terms {
+    invariant every coded: List<u8> {
+      if encoder.cursor(coded) is some(now) {
+        (old encoder).cursor(coded) is some(start)
+          and (old self).terms_at(start) == @more_terms_at(now, terms[..i], terms.size, next_index)
+      }
+    }
+
+    encoder.put_unsigned(edit @terms_skipped, change.term.index() - next_index)
+    encoder.put_signed(edit @amount, change.amount)
+    next_index = change.term.index() + 1
+  }
+}
+
+fn ChangeCoder.read_terms(edit self, edit decoder: Decoder) -> List<TermChange> {
+  claim if (old self).terms_at((old decoder).cursor()) is some(meant) {
+    succeeds and meant == (result, self, decoder.cursor())
+  }
+
+  count = decoder.get_unsigned(edit @term_count)
+  var terms = List<TermChange>(), next_index = 0
+  while terms.size < count {
+    invariant if (old self).terms_at((old decoder).cursor()) is some(meant) {
+      @more_terms_at(decoder.cursor(), terms, count, next_index) == meant
+    }
+
+    term = Term.at(next_index + decoder.get_unsigned(edit @terms_skipped)) else fail Malformed {}
+    terms.push(TermChange { term, amount: read_i32(edit decoder, edit @amount) })
+    next_index = term.index() + 1
+  }
+
+  terms
 }
 
 fn ChangeCoder.read_precision(edit self, edit decoder: Decoder) -> Precision {
