@@ -12,6 +12,8 @@ pub type Model = direct(Levels) | locked(Wheel, Shape)
 pub fn Model.new() -> Model { :direct([0; wire_count]) }
 
 pub fn Model.apply(edit self, changes: Changes, block_bits: BlockBits) {
+  claim if changes.is_empty() { succeeds and self == old self }
+
   match changes.switch {
     some(:to_direct(levels)) => self = :direct(levels)
     some(:to_wheel(precision)) => self = :locked(Wheel(precision, block_bits), Shape())
@@ -28,6 +30,9 @@ pub fn Model.apply(edit self, changes: Changes, block_bits: BlockBits) {
 }
 
 pub fn Model.predict(self, edit block: [i16]) {
+  // What the block held before makes no difference.
+  claim if block.size % wire_count == 0 { block == @prediction(block.size / wire_count) }
+
   match self {
     :locked(wheel, shape) => shape.draw(wheel.motion, edit block)
     :direct(levels) => for frame in 0..block.size / wire_count {
@@ -38,6 +43,25 @@ pub fn Model.predict(self, edit block: [i16]) {
 
 pub fn Model.advance(edit self, frames: Size) {
   if edit self is :locked(wheel, _) { wheel.advance(frames) }
+}
+
+pub spec fn Model.prediction(self, frames: Size) -> [i16] {
+  range_list(0, frames * wire_count).map(i => match self {
+    :locked(wheel, shape) => shape.sample(wheel.motion, i)
+    :direct(levels) => levels[i % wire_count]
+  })
+}
+
+// These two let a claim name what `apply` and `advance` do. They're none if the call doesn't
+// succeed.
+pub fn Model.changed(take self, changes: Changes, block_bits: BlockBits) -> Model? {
+  @apply(changes, block_bits) catch Malformed {} { return none }
+  self
+}
+
+pub fn Model.advanced(take self, frames: Size) -> Model? {
+  @advance(frames)
+  self
 }
 
 // The wheel at a glance. Its size, and that of the wave that turns against it, are peaks in counts.

@@ -1,10 +1,12 @@
 // A segment is a stretch of the recording that's coded with no knowledge of the others, so that all
 // cores can work at once. It's a series of blocks, each with changes to the model and then
 // corrections to what the model predicts.
+part format/segment
+
 import ./changes { ChangeCoder, Changes }
 import ./corrections { CorrectionCoder }
 import ./model { Model, Reading }
-import ./range_coder { Decoder, Encoder, Malformed }
+import ./range_coder { Cursor, Decoder, Encoder, Malformed }
 import ./samples { is_faithful, is_within, wire_count }
 import ./settings { Rate, Settings }
 import ./tracker { Tracker }
@@ -33,14 +35,14 @@ pub fn BlockLog.is_locked(self) -> Bool { @reading is not none }
 pub data Encoded { segment: Segment, log: List<BlockLog> }
 pub data Decoded { samples: List<i16>, log: List<BlockLog> }
 
-// Each segment is decoded and compared with the samples before it's returned, so that a bug stops
-// the run while the user still has the original.
+// Each segment is decoded for its log, and compared with the samples. `write_blocks` is proved to
+// pass that check, but a fault in the machine should stop the run while the user has the original.
 pub fn encode(samples: [i16], settings: Settings) -> Encoded {
   require samples.size % wire_count == 0, 0 < samples.size <= max_frames * wire_count
 
   claim is_faithful(decode(result.segment, settings).samples, samples, settings.tolerance)
 
-  segment = Segment { frames: samples.size / wire_count, payload: write_blocks(samples, settings) }
+  segment = write_blocks(samples, settings)
   decoded = decode(segment, settings) catch Malformed {} { panic("a new segment can't be decoded") }
   if not is_within(decoded.samples, samples, settings.tolerance) {
     panic("a new segment isn't within the chosen error")
@@ -51,6 +53,11 @@ pub fn encode(samples: [i16], settings: Settings) -> Encoded {
 
 pub fn decode(segment: Segment, settings: Settings) -> Decoded {
   claim if succeeds { result.samples.size == 3 * segment.frames }
+  claim every original: List<i16> {
+    if segment.restores(original, settings) {
+      succeeds and is_faithful(result.samples, original, settings.tolerance)
+    }
+  }
 
   // The blocks account for every frame, and for every byte that the segment takes in the file.
   claim if succeeds { result.log.sum(block => block.frames) == segment.frames }
@@ -64,6 +71,17 @@ pub fn decode(segment: Segment, settings: Settings) -> Decoded {
   var samples = List.filled(segment.frames * wire_count, i16(0)), log = List<BlockLog>()
   var frame = 0, charged = 0
   while frame < segment.frames {
+    spec known = Known { model, change_coder, correction_coder }
+    spec done = frame * wire_count
+
+    invariant correction_coder.tolerance == settings.tolerance
+    invariant every original: List<i16> {
+      if segment.restores(original, settings) {
+        known.end_of_blocks(decoder.cursor(), original, frame, block_bits) == segment.payload.size
+          and is_faithful(samples[..done], original[..done], settings.tolerance)
+      }
+    }
+
     invariant charged == log.sum(entry => entry.bytes)
     invariant frame == 0 or charged == framing_size + decoder.position
 
@@ -86,30 +104,91 @@ pub fn decode(segment: Segment, settings: Settings) -> Decoded {
   Decoded { samples, log }
 }
 
-fn write_blocks(samples: [i16], settings: Settings) -> List<u8> {
+fn write_blocks(samples: [i16], settings: Settings) -> Segment {
+  proved require samples.size % wire_count == 0
+
+  claim result.restores(samples, settings)
+
+  // Whatever the tracker proposes, the segment is never refused, and its samples all come back.
+  claim if decode(result, settings) fails _ { false }
+  claim if decode(result, settings) returns decoded {
+    is_faithful(decoded.samples, samples, settings.tolerance)
+  }
+
   block_bits = block_bits_for(settings.rate)
+  frame_count = samples.size / wire_count
   var encoder = Encoder(), model = Model(), tracker = Tracker(settings.tolerance, block_bits)
   var change_coder = ChangeCoder(), correction_coder = CorrectionCoder(settings.tolerance)
   var predicted = List.filled(wire_count << block_bits, i16(0)), frame = 0
-  for block in samples.chunks(wire_count << block_bits) {
-    predicted.truncate(block.size)
-    model.predict(edit predicted)
+  spec at_first = Known { model, change_coder, correction_coder }
+  while frame < frame_count {
+    spec known = Known { model, change_coder, correction_coder }
 
-    // Nothing is changed for as long as the model is good enough.
-    is_steady = is_within(predicted, block, settings.tolerance)
-    changes = if is_steady { Changes {} } else { tracker.propose(model, block, frame) }
-    if not changes.is_empty() {
-      model.apply(changes, block_bits) catch Malformed {} { panic("only a wheel is ever steered") }
-      model.predict(edit predicted)
+    invariant every coded: List<u8> {
+      if encoder.cursor(coded) is some(now) {
+        Cursor.at_start(coded) is some(start)
+          and at_first.end_of_blocks(start, samples, 0, block_bits)
+            == known.end_of_blocks(now, samples, frame, block_bits)
+      }
     }
 
+    frames = min(1 << block_bits, frame_count - frame)
+    block = samples[frame * wire_count..(frame + frames) * wire_count]
+    spec before = Known { model, change_coder, correction_coder }
+    spec encoder_before = encoder
+    predicted.truncate(block.size)
+    changes = update_model(edit model, edit tracker, block, frame, edit predicted, settings)
     change_coder.write(edit encoder, changes)
     correction_coder.write(edit encoder, block, predicted)
-    model.advance(block.size / wire_count)
-    frame += block.size / wire_count
+    model.advance(frames)
+    prove every coded: List<u8> {
+      if encoder.cursor(coded) is some(next) {
+        encoder_before.cursor(coded) is some(start)
+          and before.past_block(start, block, frames, block_bits)
+            == (Known { model, change_coder, correction_coder }, next)
+      }
+    }
+
+    frame += frames
   }
 
-  encoder.finish()
+  Segment { frames: frame_count, payload: encoder.finish() }
+}
+
+// Makes any changes that the model needs for a block, and returns them.
+fn update_model(
+  edit model: Model,
+  edit tracker: Tracker,
+  block: [i16],
+  frame: Size,
+  edit predicted: [i16],
+  settings: Settings,
+) -> Changes {
+  spec bits = block_bits_for(settings.rate)
+  claim if result.is_empty() {
+    model == old model
+  } else {
+    (old model).changed(result, bits) returns _ and (old model).changed(result, bits) == model
+  }
+
+  claim if predicted.size % wire_count == 0 {
+    predicted == model.prediction(predicted.size / wire_count)
+  }
+
+  // Nothing is changed for as long as the model is good enough.
+  model.predict(edit predicted)
+  if is_within(predicted, block, settings.tolerance) { return Changes {} }
+
+  changes = tracker.propose(model, block, frame)
+  if not changes.is_empty() {
+    model.apply(changes, block_bits_for(settings.rate)) catch Malformed {} {
+      panic("only a wheel is ever steered")
+    }
+
+    model.predict(edit predicted)
+  }
+
+  changes
 }
 
 // At any usual rate a block lasts from 1/16 to 1/8 of a second, which is a few turns of the wheel.

@@ -2,7 +2,7 @@
 //
 // It's a sum of terms. Each is a three-phase wave that turns `order` times for each turn of the
 // wheel, so it's one constant coordinate in a frame that rotates with it.
-import ./angles { Spoke, cosine, cosine_bits, in_spokes, spoke_count }
+import ./angles { Angle, Spoke, cosine, cosine_bits, in_spokes, spoke_count }
 import ./samples { clip, wire_count }
 import ./wheel { Motion }
 
@@ -92,23 +92,39 @@ pub simd fn Shape.add(edit self, term: Term, amount: i32) {
 const kept_bits = 3
 const between_bits = 10
 
-// Fills a block with the voltages at each frame's angle, along a line between the two nearest
-// spokes.
+// Fills a block with the voltages at each frame's angle.
 pub simd fn Shape.draw(self, start: Motion, edit block: [i16]) {
+  claim every i in 0..block.size / wire_count * wire_count { block[i] == @sample(start, i) }
+
   var motion = copy start
   for frame in 0..block.size / wire_count {
-    position = in_spokes(motion.tick())
-    between = i32((position >> (32 - between_bits)) & ((1 << between_bits) - 1))
-    before = @outline[position >> 32]
-    after = @outline[(position >> 32) + 1]
-    var row = [i16(0); 4]
-    for k in 0..4 {
-      from = before[k] >> (cosine_bits - kept_bits)
-      to = after[k] >> (cosine_bits - kept_bits)
-      exact = from * (1 << between_bits) + (to - from) * between
-      row[k] = clip((exact + (1 << (kept_bits + between_bits - 1))) >> (kept_bits + between_bits))
-    }
+    invariant motion == start.after(frame)
+    invariant every i in 0..frame * wire_count { block[i] == @sample(start, i) }
 
+    row = @voltages_at(motion.tick())
     for wire in 0..wire_count { block[frame * wire_count + wire] = row[wire] }
   }
+}
+
+pub spec fn Shape.sample(self, start: Motion, index: Int) -> i16 {
+  require index >= 0
+
+  @voltages_at(start.after(index / wire_count).angle)[index % wire_count]
+}
+
+// Returns each wire's voltage, along a line between the two nearest spokes.
+inline fn Shape.voltages_at(self, angle: Angle) -> [i16; 4] {
+  position = in_spokes(angle)
+  between = i32((position >> (32 - between_bits)) & ((1 << between_bits) - 1))
+  before = @outline[position >> 32]
+  after = @outline[(position >> 32) + 1]
+  var row = [i16(0); 4]
+  for k in 0..4 {
+    from = before[k] >> (cosine_bits - kept_bits)
+    to = after[k] >> (cosine_bits - kept_bits)
+    exact = from * (1 << between_bits) + (to - from) * between
+    row[k] = clip((exact + (1 << (kept_bits + between_bits - 1))) >> (kept_bits + between_bits))
+  }
+
+  row
 }

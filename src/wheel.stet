@@ -35,6 +35,13 @@ pub inline fn Motion.tick(edit self) -> Angle {
   angle
 }
 
+pub spec fn Motion.after(self, ticks: Int) -> Motion {
+  if ticks <= 0 { return self }
+  var motion = @after(ticks - 1)
+  _ = motion.tick()
+  motion
+}
+
 // `motion` is as of the first frame of the current block. `notch` has the size of each kind of
 // notch.
 pub type Wheel {
@@ -56,6 +63,8 @@ pub fn Wheel.set_precision(edit self, precision: Precision, block_bits: BlockBit
 }
 
 pub fn Wheel.steer(edit self, steer: Steer) {
+  claim if steer == Steer {} { self == old self }
+
   @motion = Motion {
     angle: @motion.angle +% Int(steer.angle) *% @notch.angle,
     speed: @motion.speed +% Int(steer.speed) *% @notch.speed,
