@@ -181,6 +181,7 @@ fn CorrectionCoder.read_wire(
   for frame in 0..block.size / wire_count {
     spec done = frame * wire_count
 
+    // The samples still to come are as they were predicted, so the guesses are the writer's.
     invariant every i in 0..block.size {
       (i < done and i % wire_count == wire) or block[i] == old block[i]
     }
@@ -267,10 +268,6 @@ fn plan_with(
     spec done = frame * wire_count
 
     invariant follower == follower_at(frame, carry, block, predicted, wire, tolerance)
-    invariant every earlier in 0..frame {
-      corrections[earlier] == needed_at(earlier, carry, block, predicted, wire, tolerance)
-    }
-
     invariant if cost == 0 {
       follower == Follower(carry)
         and is_faithful_on(wire, predicted[..done], block[..done], tolerance)

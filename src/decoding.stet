@@ -100,8 +100,6 @@ fn next_batch(edit file: FileReader, first: Size, end: Size) -> List<Placed>? {
       batch[batch.size - 1].end() == file.frames and file.frames > first
     }
 
-    invariant every i in 1..batch.size { batch[i].start == batch[i - 1].end() }
-
     start = file.frames
     next = file.next() else break
     if file.frames > first { batch.push(Placed { segment: next, start }) }

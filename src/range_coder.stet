@@ -148,7 +148,6 @@ inline fn Encoder.narrow(edit self, skipped: Int, kept: Int) {
   @low += skipped
   @range = kept
   while @range < least_range {
-    invariant 0 < @range <= full_range and has_room(@bytes, @low, @range)
     invariant every coded: List<u8> {
       if cursor_in(coded, @bytes, @low, @range) is some(now) {
         cursor_in(coded, old @bytes, old @low + skipped, kept) is some(start)

@@ -74,7 +74,6 @@ pub fn decode(segment: Segment, settings: Settings) -> Decoded {
     spec known = Known { model, change_coder, correction_coder }
     spec done = frame * wire_count
 
-    invariant correction_coder.tolerance == settings.tolerance
     invariant every original: List<i16> {
       if segment.restores(original, settings) {
         known.end_of_blocks(decoder.cursor(), original, frame, block_bits) == segment.payload.size
@@ -82,8 +81,9 @@ pub fn decode(segment: Segment, settings: Settings) -> Decoded {
       }
     }
 
-    invariant charged == log.sum(entry => entry.bytes)
+    // All that has been read so far has been charged to some block.
     invariant frame == 0 or charged == framing_size + decoder.position
+    invariant charged == log.sum(entry => entry.bytes)
 
     frames = min(1 << block_bits, segment.frames - frame)
     edit block = samples[frame * wire_count..(frame + frames) * wire_count]

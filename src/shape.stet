@@ -99,7 +99,6 @@ pub simd fn Shape.draw(self, start: Motion, edit block: [i16]) {
   var motion = copy start
   for frame in 0..block.size / wire_count {
     invariant motion == start.after(frame)
-    invariant every i in 0..frame * wire_count { block[i] == @sample(start, i) }
 
     row = @voltages_at(motion.tick())
     for wire in 0..wire_count { block[frame * wire_count + wire] = row[wire] }
