@@ -1,7 +1,7 @@
 import system { FakeDisk }
-import ./decoding { Span }
+import ./decoding { Format, Span }
 import ./elapsed { Elapsed }
-import ./file_format { FileReader }
+import ./file_format { BadFile, FileReader }
 import ./generator { Generator, Running }
 
 with Fs, Disk, FileInfo, FileControl = FakeDisk.new()
@@ -22,9 +22,9 @@ fn code(raw: [u8], settings: Settings, segment_frames: FrameCount) -> Report {
   report
 }
 
-fn restore(span: Span) -> List<u8> {
+fn restore(span: Span, format: Format = :raw) -> List<u8> {
   var file = FileReader(io.reader("coded")), restored = List<u8>()
-  decoding.decode(edit file, span, :raw, part => restored.extend(part))
+  decoding.decode(edit file, span, format, part => restored.extend(part))
   restored
 }
 
@@ -66,4 +66,33 @@ test "the moments account for all of the file but its header and its end" {
 
   var file = FileReader(io.reader("coded"))
   expect decoding.survey(edit file, all_moments).text() == report.text()
+}
+
+test "a span's lines have the right times, when it starts and ends between frames" {
+  _ = code(counting(7), Settings { ..exact, rate: 3 }, segment_frames: 2)
+  span = Span { from: Elapsed { milliseconds: 667 }, to: Elapsed { milliseconds: 1_667 } }
+  expect restore(span, :csv).utf8() == """
+    seconds,a,b,c
+    1.000000000,9,10,11
+    1.333333333,12,13,14
+    1.666666666,15,16,17
+
+    """
+}
+
+// Ten segments are more than are decoded at once, and most end partway through a millisecond.
+test "damage in any segment is refused, and the time that it's reported at can be restored to" {
+  raw = counting(50)
+  _ = code(raw, Settings { ..exact, rate: 3_200 }, segment_frames: 5)
+  sound_segments = each(0, 1, 7, 8, 9, 10)
+  var file = FileReader(io.reader("coded"))
+  for _ in 0..sound_segments { _ = file.next() }
+  Fs.files["coded"][file.bytes_read() + 9] ^= 1
+
+  good = 5 * sound_segments
+  expect restore(Span {}) fails BadFile(:damaged(:corrupt, good, 3_200))
+
+  // The time is rounded down to a millisecond, which has at most four frames.
+  restored = restore(Span { to: Elapsed.at_frame(good, 3_200) })
+  expect raw.starts_with(restored) and good - 4 < restored.size / 6 <= good
 }

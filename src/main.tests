@@ -4,8 +4,10 @@ import crc
 import server/scenarios {
   CommandResult, check_all_or_nothing, read_file_bytes, run_command, start_command, write_file,
 }
+import ./file_format { FileWriter }
 import ./generator { Generator, Running }
 import ./samples
+import ./segment { Segment }
 
 const encode_it = "encode raw coded --rate 800 --scale 0.02 --error 1.01"
 
@@ -105,6 +107,34 @@ test "a file that was cut short is refused, but what came before can be asked fo
 
     expect run_command("decode coded restored --to 0:00:00.250") == CommandResult {}
     expect contents("restored").size == 6 * 200
+  })
+}
+
+test "a file that was changed on the way is refused by both commands" with scenarios {
+  (at, message) = each(
+    (16, "the coded file's header is damaged"),
+    (31, "the coded file is damaged after 0:00:00.000"),
+  )
+  with_recording(10, () => {
+    expect run_command(encode_it).exit_code == 0
+    var coded = contents("coded")
+    coded[at] ^= 1
+    write_file("coded", coded)
+    write_file("restored", "an older file")
+    expect run_command("moments coded") == refusal(message)
+    expect run_command("decode coded restored --force") == refusal(message)
+    expect contents("restored") == "an older file".bytes
+  })
+}
+
+test "a segment that makes no sense is refused, even if its checksum is right" with scenarios {
+  var file = FileWriter()
+  header = file.header(Settings { rate: 800, scale: 1, tolerance: 0 })
+  nonsense = file.segment(Segment { frames: 64, payload: [1, 2, 3] })
+  coded = header + nonsense + file.end()
+  with_recording(0, () => {
+    expect run_command("decode - -", input: coded)
+      == refusal("the coded file is damaged after 0:00:00.000")
   })
 }
 

@@ -31,6 +31,9 @@ test "the list matches a plain search of every second" (costs: List<[Few; 4]>, w
   found = ledger_of(block_costs.map(bytes => block(bytes)), rate, wanted).moments()
   expect found.map(second => (-second.bytes, Int(second.index)))
     == expected.sorted().first_items(wanted)
+
+  // Whichever seconds are left out, the costliest of all never is.
+  if wanted > 0 { expect (found.first()?.bytes else 0) == seconds.max() }
 }
 
 test "a moment says when, how far the readings moved, and what happened" {
@@ -56,4 +59,11 @@ test "the start of a segment isn't taken for a lost lock" {
   expect ledger.losses == 0
   moment = ledger.moments()[0]
   expect Event.all.filter(event => moment.has(event)) == [:new_segment]
+}
+
+test event_for {
+  Term { order: 0, sequence: :common, axis: :along }  => :offset
+  Term { order: 1, sequence: :forward, axis: :along } => :size
+  Term { order: 1, sequence: :common, axis: :across } => :imbalance
+  Term { order: 2, sequence: :forward, axis: :along } => :ripples
 }
