@@ -60,16 +60,35 @@ slow/weeks.sh runs three whole weeks. The format is described at the top of src/
 ## How sure you can be
 **Proved:**
 - Your error in volts is never rounded up when it's turned into counts.
-- A correction brings any guess within that error of the sample, and is zero just when the guess was
-  already close enough.
-- A segment of the file that decodes gives exactly as many samples as it says it has.
+- Each sample's two bytes are read and written as the right number.
+- A recording is coded in segments of up to 262,144 samples on a wire. Whatever a segment's samples
+  are, the decoder never refuses what the encoder made of them, and gives back exactly as many,
+  each within the error. This covers the model's changes, the corrections and the range coder, and
+  doesn't rest on the check below. src/format/ says what the bytes mean.
+- The bytes that are charged to a segment's blocks add up to what it takes in the file. Sharing
+  them out fairly and ranking the seconds is only tested.
+- `--from` and `--to` choose exactly the samples that were taken from the one time up to, but not
+  at, the other. No segment that has any of them is skipped, and each one's raw output has just
+  those. Joining those outputs, and writing CSV, is only tested.
+- `decode` only succeeds once it has read to the end of that span, or to the file's end marker.
+- Files are only written by Stet's all-or-nothing saves, and a run never reports a failure once one
+  has succeeded.
 
-**Checked on every run:** `encode` decodes each segment before writing it. If a sample is missing or
-too far off, it stops and writes no file. That comparison is proved to be right.
+These proofs are about code that runs to its end. They don't rule out a crash, such as an overflow
+in the tracker.
+
+**Checked on every run:** `encode` also decodes each segment before writing it. If a sample is
+missing or too far off, it stops and writes no file. That comparison is proved to be right.
 
 **Only tested:**
-- That this check always passes, and that segments and samples are read, joined and written properly.
-- Locking, following, losing the lock and finding it again, and how small the files are.
+- That no recording and no coded file crashes the program.
+- That a recording is cut into segments and joined again in order, and that the file keeps the
+  segments and your settings as they were.
+- Locking, following, losing the lock and finding it again, keeping it from one segment to the next
+  even with wires dead, and how small the files are.
 - The list of moments.
-- That a damaged or incomplete file is refused, by its checksums, and doesn't crash the program.
-- That a failed run leaves the old output file as it was.
+- That a damaged file is refused, by its checksums.
+- That the input is never written to, and that another file is only replaced with `--force`.
+- That a kill, a power cut or a failing disk leaves either the old output or the whole new one. It
+  can only be the new one if that came at the very end of the save. Any other failure, even in
+  printing the report, leaves the old one as it was.
