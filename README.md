@@ -67,9 +67,9 @@ slow/weeks.sh runs three whole weeks. The format is described at the top of src/
   doesn't rest on the check below. src/format/ says what the bytes mean.
 - The bytes that are charged to a segment's blocks add up to what it takes in the file. Sharing
   them out fairly and ranking the seconds is only tested.
-- `--from` and `--to` choose exactly the samples that were taken from the one time up to, but not
-  at, the other. No segment that has any of them is skipped, and each one's raw output has just
-  those. Joining those outputs, and writing CSV, is only tested.
+- Three steps of restoring a span: `--from` and `--to` turn into exactly the samples taken from the
+  one time until just before the other, no segment that has any of them is skipped, and each
+  segment is cut to just those. Putting these steps together, and writing CSV, is only tested.
 - `decode` only succeeds once it has read to the end of that span, or to the file's end marker.
 - Files are only written by Stet's all-or-nothing saves, and a run never reports a failure once one
   has succeeded.
