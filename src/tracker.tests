@@ -137,6 +137,17 @@ test "a generator that runs down is tracked until it's too slow" {
   expect modes(encoded).ends_with("d".repeat(20))
 }
 
+// So slow a fade leaves a wheel that's within the error of a flat line, and needs no corrections.
+test "a generator that has faded away isn't tracked" {
+  encoded = coded(
+    time => Running { hertz: 50.0 - 5.0 * time, peaks: [max(2_000.0 - 500.0 * time, 0.0); 3] },
+    frames: 70 * 64,
+  )
+
+  // It's dead from block 50 on.
+  expect modes(encoded).ends_with("d".repeat(20))
+}
+
 test "a wheel that locked at a low voltage is steered finely enough at full voltage" {
   encoded = coded(time => {
     speed = min(0.24 + time / 10.0, 1.0)
