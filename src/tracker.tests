@@ -148,6 +148,39 @@ test "a generator that has faded away isn't tracked" {
   expect modes(encoded).ends_with("d".repeat(20))
 }
 
+type Level = Int where 0 <= it <= 10
+
+// Within 10 to 30 blocks, the voltage sinks from 4 to 14 times the tolerance down to what's left,
+// which is often nothing. Until then the speed drifts by up to 5 Hz a second.
+type Decline { tolerance: Level, first: Level, left: Level, length: Level, drift: Level }
+
+fn Decline.counts(self) -> Int { 40 + 50 * @tolerance }
+
+fn Decline.running_at(self, time: F64) -> Running {
+  seconds = 0.08 * F64(10 + 2 * @length)
+  (first, left) = (F64(4 + @first), F64(max(@left - 5, 0)) / 2.0)
+  times_tolerance = left + (first - left) * max(1.0 - time / seconds, 0.0)
+  Running {
+    hertz: 50.0 + F64(@drift - 5) * min(time, seconds),
+    peaks: [times_tolerance * F64(@counts()); 3],
+  }
+}
+
+test "a wheel is reported only where there is one, and at about its speed" (decline: Decline) {
+  var generator = Generator(800)
+  samples = generator.record(45 * 64, time => decline.running_at(time))
+  log = encode(samples, Settings { rate: 800, scale: 0.02, tolerance: decline.counts() }).log
+  for i, block in log {
+    real = decline.running_at(0.08 * F64(i))
+    if block.reading is some(reading) {
+      expect real.peaks[0] > 0.5
+      expect (F64(reading.speed) / F64(quarter_turn) * 200.0 - real.hertz).abs() < 2.0
+    } else {
+      expect real.peaks[0] < 2.0 * F64(decline.counts())
+    }
+  }
+}
+
 test "a wheel that locked at a low voltage is steered finely enough at full voltage" {
   encoded = coded(time => {
     speed = min(0.24 + time / 10.0, 1.0)
