@@ -29,6 +29,9 @@
 - The model changes at most once a block, which lasts 1/16 to 1/8 of a second at rates from 512 to a
   million. A wheel is tracked if it makes 1 to 64 turns in a block, so a generator below about 8 to
   16 Hz is coded directly.
+- A wheel of up to twice the error is checked against every block, so that it's lost when the
+  generator dies. That costs a few hundred bytes a segment. Voltages that stay within the error of a
+  flat line aren't locked onto, so a new segment drops a wheel that has faded that far.
 - Swapped wires are tracked, and show as negative Hz.
 - A single live phase is tracked too. It has no direction, so a new lock on it shows as positive Hz.
   But if all three wires carry nearly the same voltage, there's no wheel, and they're coded directly.

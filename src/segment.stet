@@ -177,7 +177,9 @@ fn update_model(
 
   // Nothing is changed for as long as the model is good enough.
   model.predict(edit predicted)
-  if is_within(predicted, block, settings.tolerance) { return Changes {} }
+  if is_within(predicted, block, settings.tolerance) and not tracker.is_faint(model) {
+    return Changes {}
+  }
 
   changes = tracker.propose(model, block, frame)
   if not changes.is_empty() {

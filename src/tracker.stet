@@ -27,6 +27,12 @@ pub fn Tracker.new(tolerance: Tolerance, block_bits: BlockBits) -> Tracker {
   Tracker { tolerance, block_bits }
 }
 
+// A wheel this small can stay within the tolerance of voltages that turn at another speed, or not
+// at all. So a good prediction says nothing about it, and it has to be fitted to every block.
+pub fn Tracker.is_faint(self, model: Model) -> Bool {
+  model is :locked(_, shape) and shape.value(size_term) <= 2 * @tolerance
+}
+
 // `frame` is where the block starts in its segment.
 pub fn Tracker.propose(edit self, model: Model, block: [i16], frame: Size) -> Changes {
   // A short block is the last, so no change could pay for itself.
