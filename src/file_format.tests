@@ -51,3 +51,9 @@ test "a failure says how much came before it" {
   expect read_back(file[..file.size - 13]) fails BadFile(:damaged(:cut_short, 5, 3_200))
   expect read_back(file + [0]) fails BadFile(:damaged(:extra_bytes, 12, 3_200))
 }
+
+test "a damaged size isn't taken for a file that was cut short" {
+  var file = parts_of(usual, two_segments).flatten()
+  file[22 + each(5, 7)] ^= 0x40
+  expect read_back(file) fails BadFile(:damaged(:corrupt, 0, 3_200))
+}
