@@ -97,6 +97,9 @@ pub fn FileReader.next(edit self) -> Segment? {
     @frames == old @frames + (result?.frames else 0) and @has_ended == (result is none)
   }
 
+  // Whatever a file says, only this many of its bytes are asked for at once.
+  claim before io.Reader.fill(_, size) { size < 17_000_000 }
+
   if @has_ended { return none }
 
   @fill(segment_header_size)

@@ -27,14 +27,24 @@ test "a file is read back as it was written" (settings: Settings, segments: List
   expect read_back(parts_of(settings, segments).flatten()) == (settings, segments)
 }
 
-test "every flipped bit and every cut is refused" {
+test "every flipped bit is refused as damage, and every cut as a cut" {
   file = parts_of(usual, two_segments).flatten()
   for at in 0..file.size {
-    expect read_back(file[..at]) fails BadFile(_)
+    is_in_header = at < header_size + checksum_size
+    if is_in_header {
+      expect read_back(file[..at]) fails BadFile(:not_coded | :bad_header)
+    } else {
+      expect read_back(file[..at]) fails BadFile(:damaged(:cut_short, _, _))
+    }
+
     for bit in 0..8 {
       var flipped = copy file
       flipped[at] ^= u8(1) << bit
-      expect read_back(flipped) fails BadFile(_)
+      if is_in_header {
+        expect read_back(flipped) fails BadFile(:not_coded | :bad_header)
+      } else {
+        expect read_back(flipped) fails BadFile(:damaged(:corrupt, _, _))
+      }
     }
   }
 }
