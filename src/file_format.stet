@@ -6,7 +6,7 @@
 //             2 bytes  tolerance in counts
 //             4 bytes  checksum
 //   segments  4 bytes  frames, from 1 to 2^18
-//             4 bytes  size of the payload
+//             4 bytes  size of the payload, up to 2^24
 //             the payload, which segment.stet describes
 //             4 bytes  checksum
 //   end       a segment with no frames and no payload
@@ -15,7 +15,7 @@
 // catches a segment that's missing, out of order or from another file.
 import crc { crc32 }
 import io
-import ./segment { FrameCount, Segment, framing_size }
+import ./segment { FrameCount, Segment, framing_size, max_payload_size }
 import ./settings { Rate, Scale, Settings, Volts }
 
 const signature: [u8; 4] = ['3', 'P', 'W', 1]
@@ -103,17 +103,24 @@ pub fn FileReader.next(edit self) -> Segment? {
   if @has_ended { return none }
 
   @fill(segment_header_size)
-  size = segment_header_size + Int(@input.buffered().load_le32(4))
+  frame_count = @input.buffered().load_le32(0)
+  payload_size = Int(@input.buffered().load_le32(4))
+
+  // The size has to be used before the checksum can vouch for it.
+  if payload_size > (if frame_count == 0 { 0 } else { max_payload_size }) {
+    fail @damaged(:corrupt)
+  }
+
+  size = segment_header_size + payload_size
   @fill(size + checksum_size)
   part = @input.buffered()[..size]
   checksum = crc32(@checksum, part)
   if checksum != @input.buffered().load_le32(size) { fail @damaged(:corrupt) }
 
-  frame_count = part.load_le32(0)
   payload = copy part[segment_header_size..]
   @checksum = checksum
   @input.skip(size + checksum_size)
-  if frame_count == 0 and payload.is_empty() {
+  if frame_count == 0 {
     if @input.fill(1) > 0 { fail @damaged(:extra_bytes) }
     @has_ended = true
     return none
@@ -125,7 +132,12 @@ pub fn FileReader.next(edit self) -> Segment? {
 }
 
 fn FileReader.fill(edit self, size: Size) {
-  if @input.fill(size) < size { fail @damaged(:cut_short) }
+  if @input.fill(size) >= size { return }
+
+  // If the file still has its end, it's the size that's wrong.
+  last = @input.buffered().last_items(framing_size)
+  has_end = last.size == framing_size and last.starts_with(framed(0, []))
+  fail @damaged(if has_end { :corrupt } else { :cut_short })
 }
 
 fn FileReader.damaged(self, damage: Damage) -> BadFile { :damaged(damage, @frames, @settings.rate) }

@@ -15,7 +15,11 @@ import ./wheel { BlockBits }
 pub const max_frames = 1 << 18
 pub type FrameCount = Int where 1 <= it <= max_frames
 
-pub data Segment { frames: FrameCount, payload: List<u8> }
+// The largest corrections take about 14 bytes a frame, and changing every term in every block takes
+// as many again. This is over twice their sum.
+pub const max_payload_size = 64 * max_frames
+
+pub data Segment { frames: FrameCount, payload: List<u8> } where payload.size <= max_payload_size
 
 // The file has this many bytes around each payload.
 pub const framing_size = 12

@@ -32,6 +32,14 @@ test "no sample is lost or added at the edges of a block" {
   expect_round_trip(samples, settings_with(each(0, 50)))
 }
 
+test "the costliest samples are far from filling the largest payload" {
+  var rng = random.new(3)
+  mask = each(u16(0xffff), u16(0x8000))
+  samples = List.filled_by(3 * 2_048, _ => i16.wrap(u16.wrap(rng.next()) & mask))
+  payload = encode(samples, settings_with(0)).segment.payload
+  expect 8 * payload.size / 2_048 <= max_payload_size / max_frames
+}
+
 test "a dead generator with offset probes costs a few bytes" {
   var generator = Generator(1_000)
   dead = Running { peaks: [0.0; 3], offsets: [900.0, -400.0, 70.0], noise: 9.0 }
