@@ -38,3 +38,18 @@ if test -c /dev/full; then
   refused '"standard output": the disk is full' encode raw old $options > /dev/full
   refused '"standard output": the disk is full' encode raw new $options > /dev/full
 fi
+
+# This report is too long for a pipe, so the run waits for its reader, as it would for a pager.
+"$PROGRAM" demo --out long
+{
+  "$PROGRAM" encode long taken --rate 1 --scale 1 --error 0 --top 30000 2> ../message \
+    || echo $? > ../code
+} | {
+  read -r _
+  echo "saved meanwhile" > taken
+  cat > /dev/null
+}
+
+echo "saved meanwhile" | cmp - taken
+echo "threephase: the output already exists; use --force to replace it" | diff - ../message
+test "$(cat ../code)" -eq 1
