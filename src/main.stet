@@ -101,6 +101,14 @@ fn main() -> u8 {
 }
 
 fn run(command: Command) {
+  // Reading and printing can take hours, so a run looks at its output's name again after both.
+  claim if succeeds and command is not :moments(_) {
+    after io.write_stdout(_) returned _ { check_replaceable returned _ }
+      and after encoding.encode(_, _, _, _, _) returned _ { check_replaceable returned _ }
+      and after decoding.decode(_, _, _, _) returned _ { check_replaceable returned _ }
+      and after demo.record(_, _) returned _ { check_replaceable returned _ }
+  }
+
   match command {
     :encode(options) => encode(options)
     :decode(options) => decode(options)
