@@ -126,10 +126,10 @@ fn encode(options: Encode) {
   io.save_with(options.output.path(), write => {
     input = io.reader_or_stdin(options.input.path())
     report = encoding.encode(input, settings, options.top, write)
-    check_replaceable(options.output.path(), options.force)
 
     // Printing can fail, so it has to come before the new file takes the old one's place.
     io.write_stdout(report.text())
+    check_replaceable(options.output.path(), options.force)
   })
 }
 
