@@ -21,6 +21,8 @@
   feeds a pipe, so `cat v.raw | threephase encode - v.raw --force …` does replace v.raw.
 - `encode` prints its report just before it puts the coded file in place, and saves nothing if the
   report can't be printed. So only the exit code says that the file was saved.
+- Ctrl-C, SIGTERM and SIGHUP remove the unfinished output. A kill or a power cut leaves it beside the
+  output under a hidden name, until that output is next saved.
 - A recording that ends partway through a set of three samples is refused. An empty one is accepted.
 - A bad command line exits with 2, and any other refusal with 1.
 - The message about a damaged file gives a time, and `decode --to` that time still works. Nothing

@@ -1,7 +1,9 @@
 // The command line: its options, its files and its messages.
 import cli
 import io
+import sockets
 import system
+import tasks
 import ./decoding { Format, PastTheEnd, Span }
 import ./demo
 import ./elapsed { Elapsed }
@@ -84,7 +86,26 @@ fn main() -> u8 {
   }
 
   options = cli.read<Options>("threephase") catch e { return cli.report(e) }
-  run(options.command) catch failure {
+  if not options.command.saves_a_file() { return run_and_report(options.command) }
+
+  // A save that's canceled removes its unfinished file, which may have gigabytes.
+  (exit_code, received) =
+    sockets.until_signal([:int, :term, :hup], 5s, () => run_and_report(options.command))
+  if received is some(signal) { Signals.exit_with_signal(signal) }
+  exit_code
+}
+
+fn Command.saves_a_file(self) -> Bool {
+  match self {
+    :encode(_) => true
+    :decode(options) => options.output.path() is not none
+    :moments(_) => false
+    :demo(options) => options.output.path() is not none
+  }
+}
+
+fn run_and_report(command: Command) -> u8 {
+  run(command) catch failure {
     message = match failure {
       io.Error(e) => "{e}"
       BadFile(bad) => describe(bad)
@@ -139,7 +160,11 @@ fn decode(options: Decode) {
   span = Span { from: options.from, to: options.to }
   format: Format = if options.csv { :csv } else { :raw }
   io.save_or_print(options.output.path(), write => {
-    decoding.decode(edit file, span, format, write)
+    decoding.decode(edit file, span, format, part => {
+      check_not_stopped(options.output.path())
+      write(part)
+    })
+
     check_replaceable(options.output.path(), options.force)
   })
 }
@@ -154,9 +179,19 @@ fn make_demo(options: Demo) {
   check_output(none, options.output.path(), options.force)
   frames = Int(options.minutes) * 60 * demo.rate
   io.save_or_print(options.output.path(), write => {
-    demo.record(frames, write)
+    demo.record(frames, part => {
+      check_not_stopped(options.output.path())
+      write(part)
+    })
+
     check_replaceable(options.output.path(), options.force)
   })
+}
+
+// Ctrl-C is only noticed at a wait, and a run can write gigabytes without waiting for any input.
+fn check_not_stopped(output: Path?) {
+  target = output else return
+  if not tasks.yield_now() { fail io.error(target, :canceled) }
 }
 
 // A slip such as swapping the two names mustn't cost anyone weeks of recording.
