@@ -85,6 +85,13 @@ fn main() -> u8 {
     io.save_with never returned _ and io.save_or_print never returned _
   }
 
+  // A command that exits with 0 has saved its file.
+  claim after cli.read<Options> returned given {
+    if result == 0 and given.command.saves_a_file() {
+      io.save_with returned _ or io.save_or_print returned _
+    }
+  }
+
   options = cli.read<Options>("threephase") catch e { return cli.report(e) }
   if not options.command.saves_a_file() { return run_and_report(options.command) }
 
