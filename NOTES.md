@@ -4,6 +4,20 @@
 - SPEC.md doesn't say what the logger writes. The command takes raw signed 16-bit samples, and is
   told the sample rate and the volts in one count. Any other format has to be converted first.
 - SPEC.md doesn't say how long a moment is. Here it's one second of the recording.
+- Should `encode --force` refuse to replace anything but a coded file when it reads from a pipe? It
+  can't tell which file feeds one, so `cat v.raw | threephase encode - v.raw --force …` replaces the
+  recording with its coded form. Refusing would save it, but make `--force` mean less.
+- Should a recording that ends partway through a set of three samples be coded up to there? A logger
+  that loses power can leave one. It's refused, and only once all of it has been read.
+- Should three wires at nearly the same voltage be tracked, as when one phase feeds the others
+  through the loads? They make no wheel, so they're coded directly: 2.5 KB a second at the README's
+  settings, where a wheel takes a few bytes. Tracking them needs a second way to steer.
+- Is it worth encoding more slowly to save a few KB after some faults? If a fault's noise was about
+  as strong as its ripples, the ripples can stay in the model for a few seconds after it ends. In
+  trials those seconds cost up to 15 KB, and they may be listed. Fitting every ripple to every noisy
+  block should end it.
+- Should the list show a long disturbance only once? It goes by bytes alone, so one long stretch of
+  direct coding can take several rows, and crowd out shorter faults.
 
 ## Rules that must always hold
 1. Every restored sample, on all three wires, is within the voltage error that we chose.
@@ -16,13 +30,14 @@
 
 ## Other rules
 - The error is rounded down to a whole number of counts, and the report gives the one that was used.
-- An output file that exists is only replaced with `--force`.
-- A run is refused if an output is the input, even by a link, `<` or `>>`. It can't tell which file
-  feeds a pipe, so `cat v.raw | threephase encode - v.raw --force …` does replace v.raw.
+- An output file that exists is only replaced with `--force`. A run looks as it starts, and again
+  just before it syncs and renames its output, so only a file that's saved during that step is
+  missed.
+- A run is refused if an output is the input, even by a link, `<` or `>>`, but not by a pipe.
 - `encode` prints its report just before it puts the coded file in place, and saves nothing if the
   report can't be printed. So only the exit code says that the file was saved.
-- Ctrl-C, SIGTERM and SIGHUP remove the unfinished output. A kill or a power cut leaves it beside the
-  output under a hidden name, until that output is next saved.
+- Ctrl-C, SIGTERM and SIGHUP remove the unfinished output. A kill or a power cut leaves it beside
+  the output under a hidden name, until that output is next saved.
 - A recording that ends partway through a set of three samples is refused. An empty one is accepted.
 - A bad command line exits with 2, and any other refusal with 1.
 - The message about a damaged file gives a time, and `decode --to` that time still works. Nothing
@@ -31,13 +46,13 @@
 - `--to` past the end stops at the end. `--from` past the end is refused.
 - The model changes at most once a block, which lasts 1/16 to 1/8 of a second at rates from 512 to a
   million. A wheel is tracked if it makes 1 to 64 turns in a block, so a generator below about 8 to
-  16 Hz is coded directly.
+  16 Hz is coded directly. So is one that has fewer than about three samples in a turn.
 - A wheel of up to twice the error is checked against every block, so that it's lost when the
   generator dies. That costs a few hundred bytes a segment. Voltages that stay within the error of a
   flat line aren't locked onto, so a new segment drops a wheel that has faded that far.
-- Swapped wires are tracked, and show as negative Hz.
+- Swapped wires are tracked, and show as negative Hz. So does one probe that's connected backward.
 - A single live phase is tracked too. It has no direction, so a new lock on it shows as positive Hz.
-  But if all three wires carry nearly the same voltage, there's no wheel, and they're coded directly.
+  A slow or very lopsided wheel needs more steering, which can take up to 3 KB a segment.
 - Ripples above half the sample rate aren't modeled, so they cost corrections.
 - The coder starts afresh every 262,144 samples on a wire. That costs a few dozen bytes, so a quiet
   recording lists those seconds, as "new segment". The last fresh start comes a block sooner if it

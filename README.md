@@ -71,24 +71,30 @@ slow/weeks.sh runs three whole weeks. The format is described at the top of src/
   one time until just before the other, no segment that has any of them is skipped, and each
   segment is cut to just those. Putting these steps together, and writing CSV, is only tested.
 - `decode` only succeeds once it has read to the end of that span, or to the file's end marker.
-- Files are only written by Stet's all-or-nothing saves, and a run never reports a failure once one
-  has succeeded.
+- Files are only written by Stet's all-or-nothing saves. A run that exits with 0 has saved its
+  output, and a run never reports a failure once it has. Ctrl-C can still end it just afterward.
+- Whatever a segment says its size is, under 17 MB of the coded file is asked for at once.
 
 These proofs are about code that runs to its end. They don't rule out a crash, such as an overflow
 in the tracker.
 
 **Checked on every run:** `encode` also decodes each segment before writing it. If a sample is
-missing or too far off, it stops and writes no file. That comparison is proved to be right.
+missing or too far off, it stops and writes no file. That comparison is proved to be right. It also
+stops if a segment would be too large for the decoder. Even pure noise takes an eighth of that.
 
 **Only tested:**
 - That no recording and no coded file crashes the program.
 - That a recording is cut into segments and joined again in order, and that the file keeps the
-  segments and your settings as they were.
+  segments and your settings as they were. So the error and the count of samples are proved for
+  each segment, and tested for a whole recording.
 - Locking, following, losing the lock and finding it again, keeping it from one segment to the next
   even with wires dead, and how small the files are.
-- The list of moments.
+- The list of moments, and its Hz and volts.
 - That a damaged file is refused, by its checksums.
 - That the input is never written to, and that another file is only replaced with `--force`.
+  Careful: if you pipe a file in, and name that same file as the output with `--force`, it is
+  replaced.
+- That Ctrl-C leaves no unfinished file behind.
 - That a kill, a power cut or a failing disk leaves either the old output or the whole new one. It
   can only be the new one if that came at the very end of the save. Any other failure, even in
   printing the report, leaves the old one as it was.
