@@ -163,6 +163,27 @@ test "a file is only replaced by force, and the input never is" with scenarios {
   })
 }
 
+const keeps_other = "the output isn't a coded file, so it won't be replaced"
+const keeps_coded = "the output is a coded file, so it won't be replaced"
+
+test "a recording that's piped in isn't replaced by its coded form" with scenarios {
+  with_recording(0, () => {
+    write_file("v.raw", "AABBCCDDEEFF")
+    expect run_command("encode - v.raw --force --rate 2 --scale 1 --error 0", input: "AABBCCDDEEFF")
+      == refusal(keeps_other)
+    expect contents("v.raw") == "AABBCCDDEEFF".bytes
+  })
+}
+
+test "a coded file that's piped in isn't replaced by a part of its recording" with scenarios {
+  with_recording(10, () => {
+    expect run_command(encode_it).exit_code == 0
+    coded = contents("coded")
+    expect run_command("decode - coded --force --to 0.005", input: coded) == refusal(keeps_coded)
+    expect contents("coded") == coded
+  })
+}
+
 test "whatever fails, the output is the old file or the whole new one" with scenarios {
   with_recording(10, () => {
     write_file("coded", "an older file")
