@@ -4,9 +4,6 @@
 - SPEC.md doesn't say what the logger writes. The command takes raw signed 16-bit samples, and is
   told the sample rate and the volts in one count. Any other format has to be converted first.
 - SPEC.md doesn't say how long a moment is. Here it's one second of the recording.
-- Should `encode --force` refuse to replace anything but a coded file when it reads from a pipe? It
-  can't tell which file feeds one, so `cat v.raw | threephase encode - v.raw --force …` replaces the
-  recording with its coded form. Refusing would save it, but make `--force` mean less.
 - Should a recording that ends partway through a set of three samples be coded up to there? A logger
   that loses power can leave one. It's refused, and only once all of it has been read.
 - Should three wires at nearly the same voltage be tracked, as when one phase feeds the others
@@ -27,6 +24,8 @@
 5. A file that was damaged or cut short on the way is refused, and never restored wrongly.
 6. The list of moments points the engineer at the seconds that cost the most.
 7. A run that fails never spoils our recording, or a file that was already there.
+8. No run replaces a recording with a coded file, or a coded file with a recording, unless that file
+   appears after its last look.
 
 ## Other rules
 - The error is rounded down to a whole number of counts, and the report gives the one that was used.
@@ -34,6 +33,7 @@
   just before it syncs and renames its output, so only a file that's saved during that step is
   missed.
 - A run is refused if an output is the input, even by a link, `<` or `>>`, but not by a pipe.
+- The messages for the same file and for a missing `--force` come before one about the kind of file.
 - `encode` prints its report just before it puts the coded file in place, and saves nothing if the
   report can't be printed. So only the exit code says that the file was saved.
 - Ctrl-C, SIGTERM and SIGHUP remove the unfinished output. A kill or a power cut leaves it beside

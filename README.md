@@ -44,6 +44,19 @@ The engineer only needs village.3pw to get the same list, the whole recording or
 
 Write `-` to read from a pipe, or to restore into one.
 
+## Replacing files
+A file is only replaced with `--force`. Even then:
+- `encode` replaces only a coded file or an empty one.
+- `decode` and `demo` never replace a coded file.
+- A file that can't be read isn't replaced.
+
+A file counts as coded if it begins with a sound header, whatever follows. Outputs that aren't
+ordinary files, such as pipes, aren't looked into.
+
+A run looks at its output as it starts, and again just before it puts the new file in place, so it
+misses a file that appears after that. The rule also doesn't protect a file from its own kind:
+`decode village.3pw village.raw --force` replaces the original recording with the restored one.
+
 ## Size and speed
 Choose an error that's well above the logger's noise, since noise can't be predicted. The demo has
 0.2 V of it. These are for a week like the demo (11.6 GB) on four cores, scaled up from four hours:
@@ -91,9 +104,8 @@ stops if a segment would be too large for the decoder. Even pure noise takes an 
   even with wires dead, and how small the files are.
 - The list of moments, and its Hz and volts.
 - That a damaged file is refused, by its checksums.
-- That the input is never written to, and that another file is only replaced with `--force`.
-  Careful: if you pipe a file in, and name that same file as the output with `--force`, it is
-  replaced.
+- That the input is never written to, and that another file is only replaced as "Replacing files"
+  says. A file that's piped in counts as another file.
 - That Ctrl-C leaves no unfinished file behind.
 - That a kill, a power cut or a failing disk leaves either the old output or the whole new one. It
   can only be the new one if that came at the very end of the save. Any other failure, even in

@@ -27,7 +27,7 @@ data Encode {
   scale: Scale,           // volts in one count of a sample
   error: VoltageError,    // the most that a restored sample may be off by
   top: Size = 10,         // how many moments to list
-  force: Bool,            // replace the output if it exists
+  force: Bool,            // replace the output if it's a coded file, or empty
 }
 
 data Decode {
@@ -36,7 +36,7 @@ data Decode {
   from: Elapsed?,          // start at this time, as in 26:01:30.5
   to: Elapsed?,            // stop just before this time
   csv: Bool,               // write seconds and volts as text
-  force: Bool,             // replace the output if it exists
+  force: Bool,             // replace the output, unless it's a coded file
 } where is_in_order(from, to), "--from has to be before --to"
 
 fn is_in_order(from: Elapsed?, to: Elapsed?) -> Bool {
@@ -52,7 +52,7 @@ data Moments {
 data Demo {
   output: cli.FileOrDash,  // the recording to write
   minutes: u32 = 10,       // how long it lasts
-  force: Bool,             // replace the output if it exists
+  force: Bool,             // replace the output, unless it's a coded file
 }
 
 type VoltageError = Volts where it >= 0, "can't be negative"
@@ -74,7 +74,10 @@ Decode is cli.Cli {
 Moments is cli.Cli { input as "CODED" }
 Demo is cli.Cli { output as "--out RECORDING" }
 
-type BadOutput = is_the_input | exists
+// A file counts as coded if it begins with a sound header. Any other may be somebody's recording.
+type Kind = coded | recording
+
+type BadOutput = is_the_input | exists | holds(Kind)
 
 // Files are only written by these two saves, which replace one whole or not at all.
 claim never uses files except [files.read, io.save_with, io.save_or_print]
@@ -118,6 +121,8 @@ fn run_and_report(command: Command) -> u8 {
       BadFile(bad) => describe(bad)
       BadOutput(:is_the_input) => "the output is the same file as the input"
       BadOutput(:exists) => "the output already exists; use --force to replace it"
+      BadOutput(:holds(:coded)) => "the output is a coded file, so it won't be replaced"
+      BadOutput(:holds(:recording)) => "the output isn't a coded file, so it won't be replaced"
       PastTheEnd(past) => "the recording ends at {past.length}, so --from is too late"
       PartialFrame(partial) => "the recording ends with {partial.bytes} of a frame's 6 bytes"
     }
@@ -137,6 +142,9 @@ fn run(command: Command) {
       and after demo.record(_, _) returned _ { check_replaceable returned _ }
   }
 
+  // At every look, only `encode` counts as writing a coded file.
+  claim before check_kind(_, kind) { (kind == :coded) == (command is :encode(_)) }
+
   match command {
     :encode(options) => encode(options)
     :decode(options) => decode(options)
@@ -150,6 +158,7 @@ fn encode(options: Encode) {
   settings = Settings { rate: options.rate, scale: options.scale, tolerance }
   check_output(options.input.path(), options.output.path(), options.force)
   check_apart(options.input.path(), output: none)  // The report is an output too.
+  check_kind(options.output.path(), :coded)
 
   io.save_with(options.output.path(), write => {
     input = io.reader_or_stdin(options.input.path())
@@ -157,12 +166,13 @@ fn encode(options: Encode) {
 
     // Printing can fail, so it has to come before the new file takes the old one's place.
     io.write_stdout(report.text())
-    check_replaceable(options.output.path(), options.force)
+    check_replaceable(options.output.path(), options.force, :coded)
   })
 }
 
 fn decode(options: Decode) {
   check_output(options.input.path(), options.output.path(), options.force)
+  check_kind(options.output.path(), :recording)
   var file = FileReader(io.reader_or_stdin(options.input.path()))
   span = Span { from: options.from, to: options.to }
   format: Format = if options.csv { :csv } else { :raw }
@@ -172,7 +182,7 @@ fn decode(options: Decode) {
       write(part)
     })
 
-    check_replaceable(options.output.path(), options.force)
+    check_replaceable(options.output.path(), options.force, :recording)
   })
 }
 
@@ -184,6 +194,7 @@ fn list_moments(options: Moments) {
 
 fn make_demo(options: Demo) {
   check_output(none, options.output.path(), options.force)
+  check_kind(options.output.path(), :recording)
   frames = Int(options.minutes) * 60 * demo.rate
   io.save_or_print(options.output.path(), write => {
     demo.record(frames, part => {
@@ -191,7 +202,7 @@ fn make_demo(options: Demo) {
       write(part)
     })
 
-    check_replaceable(options.output.path(), options.force)
+    check_replaceable(options.output.path(), options.force, :recording)
   })
 }
 
@@ -204,13 +215,33 @@ fn check_not_stopped(output: Path?) {
 // A slip such as swapping the two names mustn't cost anyone weeks of recording.
 fn check_output(input: Path?, output: Path?, force: Bool) {
   check_apart(input, output)
-  check_replaceable(output, force)
+  check_forced(output, force)
 }
 
-// A run can take hours, so this is asked again as it ends, in case the name has been taken since.
-fn check_replaceable(output: Path?, force: Bool) {
+// A run can take hours, so it looks again as it ends, in case the name has been taken since.
+fn check_replaceable(output: Path?, force: Bool, kind: Kind) {
+  check_forced(output, force)
+  check_kind(output, kind)
+}
+
+fn check_forced(output: Path?, force: Bool) {
   target = output else return
   if not force and io.stat(target)?.kind == :file { fail BadOutput.exists }
+}
+
+// A pipe hides which file feeds it, so even --force only replaces a file with one of its own kind.
+fn check_kind(output: Path?, kind: Kind) {
+  target = output else return
+  if kind_of(target) is some(held) and held != kind { fail BadOutput.holds(held) }
+}
+
+// Returns none if there's nothing to lose: the file is missing, empty or not an ordinary one.
+fn kind_of(path: Path) -> Kind? {
+  if io.stat(path)?.kind != :file { return none }
+  var input = io.reader(path)
+  if input.fill(1) == 0 { return none }
+  _ = FileReader(input) catch BadFile(_) { return :recording }
+  :coded
 }
 
 // With no path, it's a standard stream, which the shell may have redirected to any file.

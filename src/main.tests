@@ -252,14 +252,19 @@ test "a file that can't be read isn't replaced" with scenarios {
     expect run_command(encode_it).exit_code == 0
     write_file("out", older)
     main_host().run_function(() => file_details.chmod("out", 0o200) catch e { panic("{e}") })
-    expect run_command("{command} --force") == refusal("\"out\": permission denied")
+    expect run_command("{command} --force") == refusal("\"out\": access is denied")
     expect contents("out") == older.bytes
   })
 }
 
+fn save_older_coded_file() -> List<u8> {
+  expect run_command("encode - coded --rate 1 --scale 1 --error 0").exit_code == 0
+  contents("coded")
+}
+
 test "whatever fails, the output is the old file or the whole new one" with scenarios {
   with_recording(10, () => {
-    write_file("coded", "an older file")
+    _ = save_older_coded_file()
     check_all_or_nothing("{encode_it} --force")
   })
 }
@@ -273,11 +278,11 @@ test "whatever fails, a restored recording is the old file or the whole new one"
 
 test "a run that can't print its report leaves the old output as it was" with scenarios {
   with_recording(10, () => {
-    write_file("coded", "an older file")
+    older = save_older_coded_file()
     process = start_command("{encode_it} --force", has_piped_output: true)
     process.close_output()
     expect process.wait_for_exit(10s) == 1
-    expect contents("coded") == "an older file".bytes
+    expect contents("coded") == older
   })
 }
 

@@ -11,11 +11,14 @@ subprocess.run(
     f'head -c 600000000 /dev/zero | "$PROGRAM" encode - coded {options}', shell=True, check=True
 )
 os.mkdir("folder")
-with open("folder/out", "w") as file:
-    file.write("an older file")
+with open("coded", "rb") as file:
+    coded = file.read()
 
 
-def expect_clean_stop(command, stop):
+def expect_clean_stop(command, stop, older=b"an older file"):
+    with open("folder/out", "wb") as file:
+        file.write(older)
+
     # A signal that's ignored here, as under nohup, would be ignored by the program too.
     signal.signal(stop, signal.SIG_DFL)
     arguments = [program, *command.split(), "--force"]
@@ -29,14 +32,14 @@ def expect_clean_stop(command, stop):
     run.stdin.close()
     assert run.wait() == -stop, command
     assert os.listdir("folder") == ["out"], command
-    with open("folder/out") as file:
-        assert file.read() == "an older file", command
+    with open("folder/out", "rb") as file:
+        assert file.read() == older, command
 
 
 for stop in [signal.SIGINT, signal.SIGTERM, signal.SIGHUP]:
     expect_clean_stop("demo --out folder/out --minutes 600", stop)
     expect_clean_stop("decode coded folder/out --csv", stop)
-    expect_clean_stop(f"encode - folder/out {options}", stop)
+    expect_clean_stop(f"encode - folder/out {options}", stop, older=coded)
 
 # There's nothing to clean up when the output is a pipe, and closing it ends the run quietly.
 pipe = subprocess.PIPE

@@ -7,7 +7,7 @@ mkdir files
 cd files
 "$PROGRAM" demo --out raw --minutes 1
 "$PROGRAM" encode - coded $options < raw > /dev/null
-echo "an older file" > old
+"$PROGRAM" encode - old $options < /dev/null > /dev/null
 ln raw hard_link
 ln -s raw soft_link
 cp -R . ../before
@@ -29,10 +29,29 @@ refused "$same" encode - raw $options <> raw
 refused "$same" encode - hard_link $options < raw
 refused "$same" encode raw soft_link $options
 refused "$same" encode raw old $options >> raw
+refused "$same" encode coded raw $options >> coded
 refused "$same" decode - coded --force < coded
 refused "$same" decode coded - >> coded
 refused "$same" decode - - < coded 1<> coded
 refused "$same" moments coded >> coded
+
+kept="a coded file, so it won't be replaced"
+cat raw | refused "the output isn't $kept" encode - raw $options
+cat raw | refused "the output isn't $kept" encode - soft_link $options
+cat coded | refused "the output is $kept" decode - coded --force --to 1
+
+# Outputs that aren't ordinary files are written to without being read.
+"$PROGRAM" encode raw /dev/null $options > /dev/null
+"$PROGRAM" decode coded ../restored
+"$PROGRAM" decode coded /dev/stdout | cmp - ../restored
+mkfifo ../pipe
+"$PROGRAM" decode coded ../pipe &
+timeout 60 cmp ../pipe ../restored
+wait $!
+
+# Here the last look finds the run's own output.
+"$PROGRAM" decode coded /dev/stdout --force > ../printed
+cmp ../printed ../restored
 
 if test -c /dev/full; then
   refused '"standard output": the disk is full' encode raw old $options > /dev/full
