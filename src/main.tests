@@ -88,6 +88,45 @@ test "both ends get the same list, and it points at the sag" with scenarios {
   })
 }
 
+test "a recording that a power cut ended is coded, with nothing dropped" with scenarios {
+  with_recording(0, () => {
+    write_file("cut.raw", "AABBCCDDEEFFGGHHI")
+    write_file("cut.3pw", "")
+    encoded = run_command("encode cut.raw cut.3pw --force --rate 2 --scale 1 --error 0 --top 0")
+    report = """
+      Length:   0:00:01.000, 2 samples on each wire
+      Size:     69 bytes, from 17
+      Error:    at most 0 V
+      Tracking: lost 0 times, 0:00:01.000 coded directly
+      Leftover: 5 bytes
+
+      """
+    expect encoded == CommandResult { stdout: report }
+    expect run_command("moments cut.3pw --top 0") == encoded
+    expect run_command("demo --out cut.3pw --minutes 1 --force") == refusal(keeps_coded)
+
+    expect run_command("decode cut.3pw -") == CommandResult { stdout: "AABBCCDDEEFFGGHHI" }
+    expect run_command("decode cut.3pw - --from 0.5") == CommandResult { stdout: "DDEEFF" }
+    csv = "seconds,a,b,c\n0.000000000,16705,16962,17219\n0.500000000,17476,17733,17990\n"
+    expect run_command("decode cut.3pw - --csv") == CommandResult { stdout: csv }
+  })
+}
+
+test "a recording of one byte is kept" with scenarios {
+  with_recording(0, () => {
+    write_file("raw", "A")
+    expect run_command(encode_it).stdout == """
+      Length:   0:00:00.000, 0 samples on each wire
+      Size:     35 bytes, from 1
+      Error:    at most 1 V
+      Tracking: lost 0 times, 0:00:00.000 coded directly
+      Leftover: 1 byte
+
+      """
+    expect run_command("decode coded -") == CommandResult { stdout: "A" }
+  })
+}
+
 test "bad input is refused, and leaves no output" with scenarios {
   with_recording(100, () => {
     expect run_command("decode raw restored") == refusal("that isn't a coded recording")
