@@ -39,6 +39,43 @@ test "frames keep their number and order across the edges of segments and batche
   expect round_trip(raw, Span {}) == raw
 }
 
+// The bytes after the last whole frame come back as they were, and change nothing else.
+fn expect_leftover_kept(raw: [u8], settings: Settings, segment_frames: FrameCount) {
+  leftover = raw.last_items(raw.size % 6)
+  without = code(raw[..raw.size - leftover.size], settings, segment_frames)
+  (frames, lines) = (restore(Span {}), restore(Span {}, :csv))
+
+  report = code(raw, settings, segment_frames)
+  expect Fs.files["coded"].size == without.coded_bytes + leftover.size
+  expect report.ledger.moments() == without.ledger.moments()
+
+  var file = FileReader(io.reader("coded"))
+  expect decoding.survey(edit file, all_moments).text() == report.text()
+  expect report.text().contains(" bytes, from {raw.size.with_commas()}\n")
+
+  restored = restore(Span {})
+  expect restored.size == raw.size and restored == concat([frames, leftover])
+  expect restore(Span {}, :csv) == lines
+  expect restore(Span { from: Elapsed { milliseconds: 0 } }) == frames
+  expect restore(Span { to: Elapsed { milliseconds: 1_000_000 } }) == frames
+}
+
+type FewFrames = Int where 1 <= it <= 8
+
+test "a recording keeps its size, wherever it ends" (
+  raw: List<u8>,
+  tolerance: u8,
+  frames: FewFrames,
+) {
+  expect_leftover_kept(raw, Settings { ..exact, tolerance }, segment_frames: frames)
+}
+
+test "a recording can end within a frame at the edge of a block, a segment or a batch" {
+  (segment_frames, edge) = each((2, 128), (128, 64), (128, 128), (128, 192))
+  raw = counting(edge + 1)[..6 * edge + each(-5, -1, 1, 5)]
+  expect_leftover_kept(raw, exact, segment_frames)
+}
+
 test "a span is that part of the whole, wherever its ends fall" {
   raw = counting(21)
   from = each(0, 1, 2, 3, 19, 20)
