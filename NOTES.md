@@ -4,8 +4,6 @@
 - SPEC.md doesn't say what the logger writes. The command takes raw signed 16-bit samples, and is
   told the sample rate and the volts in one count. Any other format has to be converted first.
 - SPEC.md doesn't say how long a moment is. Here it's one second of the recording.
-- Should a recording that ends partway through a set of three samples be coded up to there? A logger
-  that loses power can leave one. It's refused, and only once all of it has been read.
 - Should three wires at nearly the same voltage be tracked, as when one phase feeds the others
   through the loads? They make no wheel, so they're coded directly: 2.5 KB a second at the README's
   settings, where a wheel takes a few bytes. Tracking them needs a second way to steer.
@@ -18,7 +16,8 @@
 
 ## Rules that must always hold
 1. Every restored sample, on all three wires, is within the voltage error that we chose.
-2. The restored recording has exactly as many samples as the original.
+2. The restored recording has exactly as many samples as the original. A whole one has exactly the
+   original's size, wherever the original ended.
 3. When tracking is lost, samples are coded directly until it locks again.
 4. Steady running costs almost nothing.
 5. A file that was damaged or cut short on the way is refused, and never restored wrongly.
@@ -38,7 +37,7 @@
   report can't be printed. So only the exit code says that the file was saved.
 - Ctrl-C, SIGTERM and SIGHUP remove the unfinished output. A kill or a power cut leaves it beside
   the output under a hidden name, until that output is next saved.
-- A recording that ends partway through a set of three samples is refused. An empty one is accepted.
+- A recording of any size is accepted, even an empty one.
 - A bad command line exits with 2, and any other refusal with 1.
 - The message about a damaged file gives a time, and `decode --to` that time still works. Nothing
   after the damage can be restored. A pipe may already have had some of the good part.
@@ -58,6 +57,6 @@
   recording lists those seconds, as "new segment". The last fresh start comes a block sooner if it
   would otherwise leave too few samples to lock onto.
 - Every byte of the file but its header and its end is charged to some second. A block's go to the
-  second that it starts in.
+  second that it starts in. Leftover bytes are part of the end.
 - A moment's Hz and volts are the model's, and cover only the part of that second that was tracked.
 - Of two moments that cost the same, the earlier comes first.

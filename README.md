@@ -44,6 +44,12 @@ The engineer only needs village.3pw to get the same list, the whole recording or
 
 Write `-` to read from a pipe, or to restore into one.
 
+A logger that loses power can stop partway through a set of three samples. The one to five bytes
+after the last whole set are kept exactly, and the coded file grows by just that many. The report
+then has a line such as "Leftover: 5 bytes". Its Length counts whole sets, and its Size every byte.
+A raw `decode` with neither `--from` nor `--to` ends with those bytes. A span, or any CSV, has whole
+sets only. Builds that refuse such a recording call its coded file damaged, so update both ends.
+
 ## Replacing files
 A file is only replaced with `--force`. Even then:
 - `encode` replaces only a coded file or an empty one.
@@ -100,6 +106,7 @@ stops if a segment would be too large for the decoder. Even pure noise takes an 
 - That a recording is cut into segments and joined again in order, and that the file keeps the
   segments and your settings as they were. So the error and the count of samples are proved for
   each segment, and tested for a whole recording.
+- That leftover bytes are kept, so that a whole restored recording has the original's size.
 - Locking, following, losing the lock and finding it again, keeping it from one segment to the next
   even with wires dead, and how small the files are.
 - The list of moments, and its Hz and volts.

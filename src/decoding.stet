@@ -28,6 +28,8 @@ pub type Format = raw | csv
 // The frames from one time up to another. Either end may be left open.
 pub data Span { from: Elapsed? = none, to: Elapsed? = none }
 
+fn Span.is_whole(self) -> Bool { @from is none and @to is none }
+
 // Returns the span's first frame, and the one after its last.
 fn Span.frames(self, rate: Rate) -> (Size, Size) {
   claim every frame in 0..endless { (result.0 <= frame < result.1) == @has(frame, rate) }
@@ -64,6 +66,8 @@ pub fn decode(edit file: FileReader, span: Span, format: Format, write: fn([u8])
   if first > 0 and file.frames <= first and file.frames < end {
     fail PastTheEnd { length: Elapsed.at_frame(file.frames, settings.rate) }
   }
+
+  if format == :raw and span.is_whole() { write(file.leftover) }
 }
 
 // Returns the same report that encoding the file did.
@@ -76,7 +80,7 @@ pub fn survey(edit file: FileReader, moment_count: Size) -> Report {
     }
   }
 
-  Report { settings, coded_bytes: file.bytes_read(), ledger }
+  Report { settings, coded_bytes: file.bytes_read(), leftover_bytes: file.leftover.size, ledger }
 }
 
 // Returns the next segments that have any frames from `first` up to `end`.

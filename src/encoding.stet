@@ -4,15 +4,12 @@ import io
 import ./file_format { FileWriter }
 import ./moments { Ledger }
 import ./report { Report }
-import ./samples { frame_bytes }
+import ./samples { Leftover, frame_bytes }
 import ./segment { Encoded, FrameCount }
 import ./settings { Rate, Settings }
 
 // Coded segments are written out this many at a time.
 const batch_size = 64
-
-// The recording ends with this many bytes of a frame.
-pub data PartialFrame { bytes: Size }
 
 // Passes the coded file to `write`, a part at a time.
 pub fn encode(
@@ -36,8 +33,9 @@ pub fn encode(
     if batch.size < batch_size { break }
   }
 
-  write(file.end())
-  Report { settings, coded_bytes: file.size, ledger }
+  leftover: Leftover = copy source.input.buffered()
+  write(file.end(leftover))
+  Report { settings, coded_bytes: file.size, leftover_bytes: leftover.size, ledger }
 }
 
 fn encode_batch(take source: Source, settings: Settings) -> (List<Encoded>, Source) {
@@ -74,18 +72,20 @@ fn Source.next(edit self) -> List<u8>? {
   @fill(edit raw, @segment_bytes - @block_bytes)
 
   // It takes a whole block to lock. If the last segment would have less, it gets one from this one.
-  left = @input.fill(2 * @block_bytes)
+  left = in_whole_frames(@input.fill(2 * @block_bytes))
   if not @block_bytes < left < 2 * @block_bytes { @fill(edit raw, @segment_bytes) }
 
-  if raw.size % frame_bytes != 0 { fail PartialFrame { bytes: raw.size % frame_bytes } }
   if raw.is_empty() { none } else { raw }
 }
 
-// Reads until `raw` has this size, or the recording ends.
+// Reads until `raw` has this size, or the recording has no more whole frames. Any part of one stays
+// in the input's buffer.
 fn Source.fill(edit self, edit raw: List<u8>, size: Size) {
-  while raw.size < size and @input.fill(1) > 0 {
-    count = min(@input.buffered().size, size - raw.size)
+  while raw.size < size and @input.fill(frame_bytes) >= frame_bytes {
+    count = min(in_whole_frames(@input.buffered().size), size - raw.size)
     raw.extend(@input.buffered()[..count])
     @input.skip(count)
   }
 }
+
+fn in_whole_frames(bytes: Size) -> Size { bytes - bytes % frame_bytes }

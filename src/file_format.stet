@@ -9,12 +9,13 @@
 //             4 bytes  size of the payload, up to 2^24
 //             the payload, which segment.stet describes
 //             4 bytes  checksum
-//   end       a segment with no frames and no payload
+//   end       a segment with no frames, whose payload is the 0 to 5 bytes after the last frame
 //
 // Each checksum is the CRC-32 of all that's before it, apart from the other checksums. So it also
 // catches a segment that's missing, out of order or from another file.
 import crc { crc32 }
 import io
+import ./samples { Leftover, frame_bytes }
 import ./segment { FrameCount, Segment, framing_size, max_payload_size }
 import ./settings { Rate, Scale, Settings, Volts }
 
@@ -47,7 +48,7 @@ pub fn FileWriter.segment(edit self, segment: Segment) -> List<u8> {
   @seal(framed(segment.frames, segment.payload))
 }
 
-pub fn FileWriter.end(edit self) -> List<u8> { @seal(framed(0, [])) }
+pub fn FileWriter.end(edit self, leftover: Leftover) -> List<u8> { @seal(framed(0, leftover)) }
 
 fn FileWriter.seal(edit self, take part: List<u8>) -> List<u8> {
   @checksum = crc32(@checksum, part)
@@ -60,13 +61,14 @@ fn framed(frames: Size, payload: [u8]) -> List<u8> {
   concat([u32(frames).le_bytes(), u32(payload.size).le_bytes(), payload])
 }
 
-// `frames` counts those in the segments that have been read.
+// `frames` counts those in the segments that have been read. `leftover` is empty until the end.
 pub type FileReader {
   input: io.Reader,
   checksum: u32,
   pub readonly settings: Settings,
   pub readonly frames: Size = 0,
   pub readonly has_ended: Bool = false,
+  pub readonly leftover: Leftover = [],
 }
 
 pub fn FileReader.new(take input: io.Reader) -> FileReader {
@@ -107,7 +109,7 @@ pub fn FileReader.next(edit self) -> Segment? {
   payload_size = Int(@input.buffered().load_le32(4))
 
   // The size has to be used before the checksum can vouch for it.
-  if payload_size > (if frame_count == 0 { 0 } else { max_payload_size }) {
+  if payload_size > (if frame_count == 0 { frame_bytes - 1 } else { max_payload_size }) {
     fail @damaged(:corrupt)
   }
 
@@ -123,6 +125,7 @@ pub fn FileReader.next(edit self) -> Segment? {
   if frame_count == 0 {
     if @input.fill(1) > 0 { fail @damaged(:extra_bytes) }
     @has_ended = true
+    @leftover = payload
     return none
   }
 
@@ -135,9 +138,20 @@ fn FileReader.fill(edit self, size: Size) {
   if @input.fill(size) >= size { return }
 
   // If the file still has its end, it's the size that's wrong.
-  last = @input.buffered().last_items(framing_size)
-  has_end = last.size == framing_size and last.starts_with(framed(0, []))
-  fail @damaged(if has_end { :corrupt } else { :cut_short })
+  fail @damaged(if @has_end_buffered() { :corrupt } else { :cut_short })
+}
+
+fn FileReader.has_end_buffered(self) -> Bool {
+  for size in framing_size..framing_size + frame_bytes {
+    last = @input.buffered().last_items(size)
+    if last.size < size { break }
+    end = framed(0, last[segment_header_size..size - checksum_size])
+
+    // If it's the end's own size that has grown, only its checksum tells that from a cut.
+    if last.starts_with(end) or last.load_le32(end.size) == crc32(@checksum, end) { return true }
+  }
+
+  false
 }
 
 fn FileReader.damaged(self, damage: Damage) -> BadFile { :damaged(damage, @frames, @settings.rate) }

@@ -9,26 +9,33 @@ const two_segments: List<Segment> = [
   Segment { frames: 7, payload: [4] },
 ]
 
-fn parts_of(settings: Settings, segments: [Segment]) -> List<List<u8>> {
+fn parts_of(settings: Settings, segments: [Segment], leftover: Leftover = []) -> List<List<u8>> {
   var writer = FileWriter()
   var parts: List<List<u8>> = [writer.header(settings)]
   for segment in segments { parts.push(writer.segment(segment)) }
-  parts + [writer.end()]
+  parts + [writer.end(leftover)]
 }
 
-fn read_back(file: [u8]) -> (Settings, List<Segment>) {
+fn read_back(file: [u8]) -> (Settings, List<Segment>, Leftover) {
   Fs.files["coded"] = copy file
   var reader = FileReader(io.reader("coded")), segments = List<Segment>()
   while reader.next() is some(segment) { segments.push(segment) }
-  (reader.settings, segments)
+  (reader.settings, segments, reader.leftover)
 }
 
-test "a file is read back as it was written" (settings: Settings, segments: List<Segment>) {
-  expect read_back(parts_of(settings, segments).flatten()) == (settings, segments)
+test "a file is read back as it was written" (
+  settings: Settings,
+  segments: List<Segment>,
+  leftover: Leftover,
+) {
+  file = parts_of(settings, segments, leftover).flatten()
+  expect read_back(file) == (settings, segments, leftover)
 }
 
 test "every flipped bit is refused as damage, and every cut as a cut" {
-  file = parts_of(usual, two_segments).flatten()
+  // Leftover zeros look like the start of another end.
+  leftover = List.filled(each(0..6), u8(each(0, 1, 255)))
+  file = parts_of(usual, two_segments, leftover).flatten()
   for at in 0..file.size {
     is_in_header = at < header_size + checksum_size
     if is_in_header {
@@ -47,6 +54,15 @@ test "every flipped bit is refused as damage, and every cut as a cut" {
       }
     }
   }
+}
+
+test "the end holds the leftover bytes, but never a whole frame" {
+  expect parts_of(usual, [], [7, 9])[1] == [0, 0, 0, 0, 2, 0, 0, 0, 7, 9, 0xc7, 0x9f, 0x3f, 0xea]
+
+  var writer = FileWriter()
+  header = writer.header(usual)
+  end = writer.seal(framed(0, [1, 2, 3, 4, 5, 6]))
+  expect read_back(header + end) fails BadFile(:damaged(:corrupt, 0, 3_200))
 }
 
 test "segments that are missing, repeated or swapped are refused" {

@@ -7,7 +7,7 @@ import tasks
 import ./decoding { Format, PastTheEnd, Span }
 import ./demo
 import ./elapsed { Elapsed }
-import ./encoding { PartialFrame }
+import ./encoding
 import ./file_format { BadFile, Damage, FileReader }
 import ./settings { Rate, Scale, Settings, Volts, tolerance_for }
 
@@ -124,7 +124,6 @@ fn run_and_report(command: Command) -> u8 {
       BadOutput(:holds(:coded)) => "the output is a coded file, so it won't be replaced"
       BadOutput(:holds(:recording)) => "the output isn't a coded file, so it won't be replaced"
       PastTheEnd(past) => "the recording ends at {past.length}, so --from is too late"
-      PartialFrame(partial) => "the recording ends with {partial.bytes} of a frame's 6 bytes"
     }
 
     return io.report(1, "threephase: {system.unquoted_line(message)}")

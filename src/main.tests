@@ -131,8 +131,8 @@ test "bad input is refused, and leaves no output" with scenarios {
   with_recording(100, () => {
     expect run_command("decode raw restored") == refusal("that isn't a coded recording")
     expect run_command("decode x restored") == refusal("\"x\": no such file or folder")
-    write_file("raw", contents("raw") + [1, 2])
-    expect run_command(encode_it) == refusal("the recording ends with 2 of a frame's 6 bytes")
+    expect run_command("encode x coded --rate 800 --scale 1 --error 1")
+      == refusal("\"x\": no such file or folder")
     expect read_file_bytes("coded") is none and read_file_bytes("restored") is none
   })
 }
@@ -172,7 +172,7 @@ test "a segment that makes no sense is refused, even if its checksum is right" w
   var file = FileWriter()
   header = file.header(Settings { rate: 800, scale: 1, tolerance: 0 })
   nonsense = file.segment(Segment { frames: 64, payload: [1, 2, 3] })
-  coded = header + nonsense + file.end()
+  coded = header + nonsense + file.end([])
   with_recording(0, () => {
     expect run_command("decode - -", input: coded)
       == refusal("the coded file is damaged after 0:00:00.000")

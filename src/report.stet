@@ -6,20 +6,22 @@ import ./moments { Event, Extremes, Ledger, Second }
 import ./samples { frame_bytes }
 import ./settings { Settings }
 
-pub data Report { settings: Settings, coded_bytes: Size, ledger: Ledger }
+pub data Report { settings: Settings, coded_bytes: Size, leftover_bytes: Size, ledger: Ledger }
 
 pub fn Report.text(take self) -> Text {
   frames = @ledger.frames
+  original_bytes = frames * frame_bytes + @leftover_bytes
   length = Elapsed.at_frame(frames, @settings.rate)
   direct = Elapsed.at_frame(@ledger.direct_frames, @settings.rate)
   error = (@settings.scale * @settings.tolerance).text().without_trailing_zeros()
 
   var text = "Length:   {length}, {frames.with_commas()} samples on each wire\n"
-  text.add(
-    "Size:     {@coded_bytes.with_commas()} bytes, from {(frames * frame_bytes).with_commas()}\n"
-  )
+  text.add("Size:     {@coded_bytes.with_commas()} bytes, from {original_bytes.with_commas()}\n")
   text.add("Error:    at most {error} V\n")
   text.add("Tracking: lost {@ledger.losses.with_noun("time", "times")}, {direct} coded directly\n")
+  if @leftover_bytes > 0 {
+    text.add("Leftover: {@leftover_bytes.with_noun("byte", "bytes")}\n")
+  }
 
   moments = @ledger.moments()
   if moments.is_empty() { return text }

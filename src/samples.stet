@@ -6,6 +6,9 @@ pub const wire_count = 3
 pub type Wire = Int where 0 <= it < wire_count
 pub const frame_bytes = 2 * wire_count
 
+// The bytes after a recording's last whole frame, which a logger leaves when it loses power.
+pub type Leftover = List<u8> where it.size < frame_bytes
+
 // A sample is two bytes, the low one first, in two's complement.
 pub spec fn spells(raw: [u8], samples: [i16]) -> Bool {
   raw.size == 2 * samples.size
