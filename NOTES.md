@@ -11,8 +11,6 @@
   as strong as its ripples, the ripples can stay in the model for a few seconds after it ends. In
   trials those seconds cost up to 15 KB, and they may be listed. Fitting every ripple to every noisy
   block should end it.
-- Should the list show a long disturbance only once? It goes by bytes alone, so one long stretch of
-  direct coding can take several rows, and crowd out shorter faults.
 
 ## Rules that must always hold
 1. Every restored sample, on all three wires, is within the voltage error that we chose.
@@ -25,6 +23,7 @@
 7. A run that fails never spoils our recording, or a file that was already there.
 8. No run replaces a recording with a coded file, or a coded file with a recording, unless that file
    appears after its last look.
+9. One run of direct coding takes one row at most, and the costliest second of all still comes first.
 
 ## Other rules
 - The error is rounded down to a whole number of counts, and the report gives the one that was used.
@@ -59,4 +58,6 @@
 - Every byte of the file but its header and its end is charged to some second. A block's go to the
   second that it starts in. Leftover bytes are part of the end.
 - A moment's Hz and volts are the model's, and cover only the part of that second that was tracked.
-- Of two moments that cost the same, the earlier comes first.
+- Of two moments that cost the same, the earlier comes first. In one run, it's the one that's listed.
+- A second has direct coding if a block that starts in it does. One in which no block starts doesn't
+  break a run. `--top` applies after each run has been cut to one row.

@@ -26,15 +26,16 @@ A recording is raw signed 16-bit little-endian samples, from wires A, B, C, A, B
            Time  Bytes  Hz            Volts           Imbalance  Recorded
     0:06:08.720    522  -             -               -          direct coding
     0:06:00.000    499  45.2 to 49.8  187.8 to 230.0  1.4        speed, size, imbalance, ripples, corrections
-    0:06:31.920    497  -             -               -          direct coding
     0:06:39.920    409  45.1 to 49.5  187.4 to 225.6  1.3        speed, size, imbalance, ripples, corrections
     0:01:00.000    406  48.2 to 49.9  174.2 to 215.3  1.3        speed, size, imbalance, ripples, corrections
     0:04:00.080    240  49.9          230.0 to 230.2  1.4        speed, size, ripples, corrections
     0:02:30.240    235  50.0 to 50.1  167.2 to 231.7  65.7       speed, size, imbalance, ripples, corrections
+    0:04:20.080    212  49.9          227.4           1.4        speed, ripples, corrections
 
 Each row is one second, and gives the time of its costliest part. A second is left out if another
-within two seconds of it cost more. Volts is the RMS voltage that turns with the wheel (positive
-sequence), and Imbalance is the most that turns against it (negative sequence).
+within two seconds of it cost more. Of the rest, an unbroken run of seconds that each have direct
+coding lists only its costliest, so an outage takes one row. Volts is the RMS voltage that turns with
+the wheel (positive sequence), and Imbalance is the most that turns against it (negative sequence).
 
 The engineer only needs village.3pw to get the same list, the whole recording or one moment:
 

@@ -83,7 +83,7 @@ fn event_for(term: Term) -> Event {
 type Candidate { second: Second, is_outdone: Bool }
 
 // A second goes from `current` to `recent`, where its neighbors may outdo it, and then to
-// `costliest`.
+// `costliest`. One with direct coding first waits in `best_of_run` until its run of those ends.
 pub type Ledger {
   rate: Rate,
   wanted: Size,
@@ -93,6 +93,7 @@ pub type Ledger {
   is_locked: Bool = false,
   current: Second = Second { index: 0, frame: 0 },
   recent: List<Candidate> = [],
+  best_of_run: Second? = none,
   costliest: List<Second> = [],
 }
 
@@ -114,6 +115,7 @@ pub fn Ledger.add(edit self, block: BlockLog) {
 // Returns the costliest seconds, costliest first. Of two that cost the same, the earlier wins.
 pub fn Ledger.moments(take self) -> List<Second> {
   @begin_second(@current.index + nearby_seconds + 1)
+  @end_run()
   @trim()
   @costliest
 }
@@ -127,11 +129,27 @@ fn Ledger.begin_second(edit self, index: Size) {
 
   @recent.push(Candidate { second: finished, is_outdone })
   while not @recent.is_empty() and @recent[0].second.index < index - nearby_seconds {
-    settled = @recent.remove(0)
-    if not settled.is_outdone and settled.second.bytes > 0 { @costliest.push(settled.second) }
+    @settle(@recent.remove(0))
   }
 
   if @costliest.size > 2 * @wanted { @trim() }
+}
+
+// A second in which no block starts never comes here, so it doesn't end a run.
+fn Ledger.settle(edit self, candidate: Candidate) {
+  second = candidate.second
+  if not second.has(:direct) { @end_run() }
+  if candidate.is_outdone or second.bytes == 0 { return }
+
+  if not second.has(:direct) {
+    @costliest.push(second)
+  } else if second.bytes > (@best_of_run?.bytes else 0) {
+    @best_of_run = second
+  }
+}
+
+fn Ledger.end_run(edit self) {
+  if @best_of_run.take() is some(best) { @costliest.push(best) }
 }
 
 fn Ledger.trim(edit self) {

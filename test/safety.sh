@@ -58,8 +58,9 @@ if test -c /dev/full; then
   refused '"standard output": the disk is full' encode raw new $options > /dev/full
 fi
 
-# This report is too long for a pipe, so the run waits for its reader, as it would for a pager.
-"$PROGRAM" demo --out long
+# This report has nearly twice the 1 MiB that the pipe holds, so the run waits for its reader, as it
+# would for a pager.
+"$PROGRAM" demo --out long --minutes 20
 {
   "$PROGRAM" encode long taken --rate 1 --scale 1 --error 0 --top 30000 2> ../message \
     || echo $? > ../code
