@@ -1,16 +1,7 @@
 # Notes
 
 ## Open questions
-- SPEC.md doesn't say what the logger writes. The command takes raw signed 16-bit samples, and is
-  told the sample rate and the volts in one count. Any other format has to be converted first.
-- SPEC.md doesn't say how long a moment is. Here it's one second of the recording.
-- Should three wires at nearly the same voltage be tracked, as when one phase feeds the others
-  through the loads? They make no wheel, so they're coded directly: 2.5 KB a second at the README's
-  settings, where a wheel takes a few bytes. Tracking them needs a second way to steer.
-- Is it worth encoding more slowly to save a few KB after some faults? If a fault's noise was about
-  as strong as its ripples, the ripples can stay in the model for a few seconds after it ends. In
-  trials those seconds cost up to 15 KB, and they may be listed. Fitting every ripple to every noisy
-  block should end it.
+None.
 
 ## Rules that must always hold
 1. Every restored sample, on all three wires, is within the voltage error that we chose.

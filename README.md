@@ -77,6 +77,12 @@ Choose an error that's well above the logger's noise, since noise can't be predi
 Memory doesn't grow with the recording. It was 30 MB for the demo, and 140 MB for pure noise.
 slow/weeks.sh runs three whole weeks. The format is described at the top of src/file_format.stet.
 
+## Limits
+- Three wires at nearly one voltage make no wheel, so they're coded directly. That takes about 2.5 KB
+  a second at the example's settings, where a wheel takes a few bytes.
+- Ripples can linger in the model for a few seconds after a noisy fault. In trials those seconds cost
+  up to 15 KB, and one may be listed though the generator was healthy by then.
+
 ## How sure you can be
 **Proved:**
 - Your error in volts is never rounded up when it's turned into counts.
@@ -110,7 +116,7 @@ stops if a segment would be too large for the decoder. Even pure noise takes an 
 - That leftover bytes are kept, so that a whole restored recording has the original's size.
 - Locking, following, losing the lock and finding it again, keeping it from one segment to the next
   even with wires dead, and how small the files are.
-- The list of moments, and its Hz and volts.
+- The list of moments, its Hz and volts, and that a run of direct coding takes one row at most.
 - That a damaged file is refused, by its checksums.
 - That the input is never written to, and that another file is only replaced as "Replacing files"
   says. A file that's piped in counts as another file.
