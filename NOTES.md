@@ -23,6 +23,8 @@ None.
   missed.
 - A run is refused if an output is the input, even by a link, `<` or `>>`, but not by a pipe.
 - The messages for the same file and for a missing `--force` come before one about the kind of file.
+- A name such as /dev/stdout that leads to an ordinary file is looked at like that file, so the last
+  look sees what the run has written to it. An output of `-` is never looked into.
 - `encode` prints its report just before it puts the coded file in place, and saves nothing if the
   report can't be printed. So only the exit code says that the file was saved.
 - Ctrl-C, SIGTERM and SIGHUP remove the unfinished output. A kill or a power cut leaves it beside
