@@ -15,6 +15,9 @@ None.
 8. No run replaces a recording with a coded file, or a coded file with a recording, unless that file
    appears after its last look.
 9. One run of direct coding takes one row at most, and the costliest second of all still comes first.
+10. Coding never hides harm: wherever the original, over a reading's samples, was under `--low` or
+    over `--high`, a listed event covers those samples.
+11. An event marked "yes" really passed its limit in the original.
 
 ## Other rules
 - The error is rounded down to a whole number of counts, and the report gives the one that was used.
@@ -54,3 +57,17 @@ None.
 - Of two moments that cost the same, the earlier comes first. In one run, it's the one that's listed.
 - A second has direct coding if a block that starts in it does. One in which no block starts doesn't
   break a run. `--top` applies after each run has been cut to one row.
+- The six figures that `events` takes are read like `--error`: up to 12 decimal places, and up to
+  about 9.2 million. Their percentages, and every comparison with them, are exact.
+- A default counts when limits are compared, so `--volts 230 --low 253` exits with 2.
+- A reading can be a swell as well as an outage, if the error is large or `--high` is small.
+- The gap before a reading is counted from the latest end in the event so far. A gap of exactly a
+  second starts a new event, so slow or fast seconds only join if they're next to each other.
+- A dip overlaps an outage only if they share a sample. Outages aren't joined again once they've
+  taken in their dips.
+- A dip that becomes part of an outage counts toward its start, end and Worst, but never makes it
+  sure, since the dip's limit isn't the outage's (rule 11).
+- Direction is ignored at each sample, so a wheel that's locked the other way round partway through
+  a second keeps its speed.
+- The time checked is all of the span that's in the recording, even if no reading fits in it.
+- With no events, `events --csv` still prints its heading.
