@@ -1,0 +1,44 @@
+// What the supply is meant to be, and the limits that it has to keep to.
+import ./settings { Volts }
+
+// Volts or hertz, as the user writes them. Both have the same places.
+pub type Figure = Volts
+pub type Positive = Figure where it > 0, "must be above zero"
+
+// Volts or hertz with two more places than a Figure, so that a percentage of one is exact.
+pub type Fine = i128
+pub const fine_per_whole = 100_000_000_000_000
+
+pub fn fine(figure: Figure, percent: u8 = 100) -> Fine { i128(figure.units) * percent }
+
+// A limit that's left out is a percentage of `volts` or `hz`.
+pub data Supply {
+  volts: Positive,
+  hz: Positive,
+  low: Positive? = none,
+  high: Positive? = none,
+  slow: Positive? = none,
+  fast: Positive? = none,
+}
+
+pub fn Supply.outage_limit(self) -> Fine { fine(@volts, 10) }
+pub fn Supply.low_limit(self) -> Fine { limit(@low, @volts, 90) }
+pub fn Supply.high_limit(self) -> Fine { limit(@high, @volts, 110) }
+pub fn Supply.slow_limit(self) -> Fine { limit(@slow, @hz, 95) }
+pub fn Supply.fast_limit(self) -> Fine { limit(@fast, @hz, 105) }
+
+fn limit(given: Positive?, nominal: Positive, percent: u8) -> Fine {
+  if given is some(figure) { fine(figure) } else { fine(nominal, percent) }
+}
+
+test "the limits default to percentages, which are never rounded" {
+  usual = Supply { volts: 230, hz: 50 }
+  expect (usual.outage_limit(), usual.low_limit(), usual.high_limit())
+    == (fine(23), fine(207), fine(253))
+  expect (usual.slow_limit(), usual.fast_limit()) == (fine(47.5), fine(52.5))
+  expect Supply { ..usual, low: 195.5 }.low_limit() == fine(195.5)
+
+  extreme = Supply { volts: 9_000_000, hz: 0.000000000001 }
+  expect extreme.high_limit() == i128(9_900_000) * fine_per_whole
+  expect (extreme.slow_limit(), extreme.fast_limit()) == (95, 105)
+}
