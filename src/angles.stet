@@ -4,6 +4,7 @@ import math { tau }
 pub type Angle = Int
 
 pub const quarter_turn: Angle = 1 << 62
+pub const whole_turn = i128(quarter_turn) * 4
 
 // Tables divide a turn into this many spokes. A third and a quarter of a turn are both whole
 // spokes.

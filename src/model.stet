@@ -5,7 +5,7 @@ import ./changes { Changes, Levels }
 import ./range_coder { Malformed }
 import ./samples { wire_count }
 import ./shape { Shape, Term, size_term }
-import ./wheel { BlockBits, Wheel }
+import ./wheel { BlockBits, Motion, Wheel }
 
 pub type Model = direct(Levels) | locked(Wheel, Shape)
 
@@ -65,7 +65,12 @@ pub fn Model.advanced(take self, frames: Size) -> Model? {
 }
 
 // The wheel at a glance. Its size, and that of the wave that turns against it, are peaks in counts.
-pub data Reading { speed: Angle, size: Int, imbalance: Int }
+pub data Reading { speed: Angle, acceleration: Angle = 0, size: Int, imbalance: Int }
+
+// Returns the speed this many frames into the block, ignoring its direction.
+pub fn Reading.speed_after(self, frames: Size) -> i128 {
+  i128(@speed +% frames *% @acceleration).abs()
+}
 
 pub fn Model.reading(self) -> Reading? {
   :locked(wheel, shape) = self else return none
@@ -73,5 +78,6 @@ pub fn Model.reading(self) -> Reading? {
   across = shape.value(Term { order: 1, sequence: :backward, axis: :across })
   imbalance = F64(along).hypot(F64(across)).round().to_int()
     else panic("a segment has too few changes to make a term that large")
-  Reading { speed: wheel.motion.speed, size: shape.value(size_term), imbalance }
+  Motion { speed, acceleration, .. } = wheel.motion
+  Reading { speed, acceleration, size: shape.value(size_term), imbalance }
 }

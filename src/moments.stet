@@ -67,6 +67,7 @@ fn Second.add(edit self, block: BlockLog, frame: Size, was_locked: Bool) {
 fn combine(a: Reading, b: Reading, pick: fn(Int, Int) -> Int) -> Reading {
   Reading {
     speed: pick(a.speed, b.speed),
+    acceleration: pick(a.acceleration, b.acceleration),
     size: pick(a.size, b.size),
     imbalance: pick(a.imbalance, b.imbalance),
   }
