@@ -1,0 +1,149 @@
+// Takes a reading of each wire's RMS every half cycle, and judges it against the supply's limits.
+import arrays
+import ./cycles { Cycles }
+import ./events { Event, Kind, Timeline }
+import ./rms { Level, Mean, MeanSquare }
+import ./samples { wire_count }
+import ./segment { Decoded, block_bits_for }
+import ./settings { Rate, Settings }
+import ./supply { Fine, Supply, fine }
+
+// A restored RMS is within the error of the original's. So the original may have passed a limit if
+// the restored one passes `maybe`, and surely did if it passes `surely`.
+type Limit { kind: Kind, maybe: Level, surely: Level }
+
+fn Limit.new(kind: Kind, volts: Fine, settings: Settings) -> Limit {
+  error = fine(settings.scale) * settings.tolerance
+  margin = if kind.is_too_high { -error } else { error }
+  Limit {
+    kind,
+    maybe: Level(volts + margin, settings.scale),
+    surely: Level(volts - margin, settings.scale),
+  }
+}
+
+fn passes(kind: Kind, squares: MeanSquare, level: Level) -> Bool {
+  if kind.is_too_high { level.is_below(squares) } else { level.is_above(squares) }
+}
+
+// The frames from `start` up to `end`, and the sum of each wire's squares over those seen so far.
+type Reading { start: Size, end: Size, sums: [i128; wire_count] = [0; wire_count] }
+  where start < end
+
+fn Reading.squares(self, sum: i128) -> MeanSquare { Mean { sum, count: @end - @start } }
+
+// Adds the samples that are in the reading, from some that begin at frame `first`.
+fn Reading.add(edit self, samples: [i16], first: Size) {
+  from = max(@start - first, 0) * wire_count
+  to = min(@end - first, samples.size / wire_count) * wire_count
+  for wire, sum in sums_of_squares(samples[from..to]) { @sums[wire] += sum }
+}
+
+simd fn sums_of_squares(samples: [i16]) -> [Int; wire_count] {
+  var sums = [0; wire_count]
+  for frame in 0..samples.size / wire_count {
+    for wire in 0..wire_count {
+      sample = i32(samples[frame * wire_count + wire])
+      sums[wire] += sample * sample
+    }
+  }
+
+  sums
+}
+
+// Returns the reading as an event, if it passes the limit. `decides` is the sum for its worst wire,
+// or for an outage, which takes all three, its best.
+fn Reading.against(self, limit: Limit, decides: i128) -> Event? {
+  kind = limit.kind
+  if not passes(kind, @squares(decides), limit.maybe) { return none }
+
+  [a, b, c] = arrays.map(@sums, sum => @squares(sum))
+  Event {
+    kind,
+    start: @start,
+    end: @end,
+    worst: kind.worse(a, kind.worse(b, c)),
+    wires: arrays.map([a, b, c], squares => passes(kind, squares, limit.maybe)),
+    is_sure: passes(kind, @squares(decides), limit.surely),
+  }
+}
+
+// The events in the readings that have been finished, and the readings that run on into a later
+// segment. There are at most five of those.
+pub type Readings { pub readonly timeline: Timeline, unfinished: List<Reading> = [] }
+
+pub fn Readings.new(rate: Rate) -> Readings { Readings { timeline: Timeline(rate) } }
+
+// Only readings that are wholly in the frames from `first` up to `end` are taken.
+pub type Voltmeter {
+  rate: Rate,
+  first: Size,
+  end: Size,
+  cycles: Cycles,
+  outage: Limit,
+  dip: Limit,
+  swell: Limit,
+}
+
+pub fn Voltmeter.new(supply: Supply, settings: Settings, first: Size, end: Size) -> Voltmeter {
+  Voltmeter {
+    rate: settings.rate,
+    first,
+    end,
+    cycles: Cycles(settings.rate, supply.hz),
+    outage: Limit(:outage, supply.outage_limit(), settings),
+    dip: Limit(:dip, supply.low_limit(), settings),
+    swell: Limit(:swell, supply.high_limit(), settings),
+  }
+}
+
+// Takes the readings that start in a segment, which begins at frame `first`. It needs nothing from
+// the other segments, so all cores can do this at once.
+pub fn Voltmeter.read(self, segment: Decoded, first: Size) -> Readings {
+  block_bits = block_bits_for(@rate)
+  stop = min(first + segment.samples.size / wire_count, @end)
+  var readings = Readings(@rate)
+  for number in @cycles.first_from(max(first, @first))..@cycles.first_from(stop) {
+    start = Size(@cycles.start_of(number))
+    wheel = segment.log[(start - first) >> block_bits].reading
+    end = start + @cycles.length(wheel?.speed_after((start - first) & ((1 << block_bits) - 1)))
+    if end <= @end {
+      @feed(edit readings, Reading { start, end: Size(end) }, segment, first)
+    }
+  }
+
+  readings
+}
+
+// Carries the readings so far on through the next segment, and then adds that segment's own.
+pub fn Voltmeter.join(self, edit so_far: Readings, segment: Decoded, first: Size, own: Readings) {
+  for reading in replace(edit so_far.unfinished, []) { @feed(edit so_far, reading, segment, first) }
+  so_far.timeline.append(own.timeline)
+  so_far.unfinished.extend(own.unfinished)
+}
+
+fn Voltmeter.feed(
+  self,
+  edit readings: Readings,
+  take reading: Reading,
+  segment: Decoded,
+  first: Size,
+) {
+  reading.add(segment.samples, first)
+  if reading.end - first > segment.samples.size / wire_count {
+    readings.unfinished.push(reading)
+    return
+  }
+
+  (too_low, too_high) = @judge(reading)
+  if too_low is some(event) { readings.timeline.add(event) }
+  if too_high is some(event) { readings.timeline.add(event) }
+}
+
+// Returns any outage or dip, and any swell.
+fn Voltmeter.judge(self, reading: Reading) -> (Event?, Event?) {
+  [a, b, c] = reading.sums
+  (lowest, highest) = (min(a, min(b, c)), max(a, max(b, c)))
+  too_low = reading.against(@outage, highest) else reading.against(@dip, lowest)
+  (too_low, reading.against(@swell, highest))
+}

@@ -1,0 +1,85 @@
+import ./model
+import ./angles { quarter_turn }
+import ./changes { Changes }
+import ./segment { BlockLog }
+
+// A count is a volt, and the error is 2 V. A cycle has 8 frames, and a block has 64.
+const in_volts = Settings { rate: 400, scale: 1, tolerance: 2 }
+const usual = Supply { volts: 230, hz: 50 }
+
+fn segment_of(frames: [[i16; 3]], wheel: model.Reading? = none) -> Decoded {
+  log = frames.chunks(64).map(block => BlockLog {
+    frames: block.size,
+    bytes: 0,
+    changes: Changes {},
+    is_corrected: false,
+    reading: wheel,
+  })
+
+  Decoded { samples: frames.flat_map(frame => copy frame[..]), log }
+}
+
+fn events_in(segments: [Decoded], supply: Supply = usual) -> List<Event> {
+  meter = Voltmeter(supply, in_volts, 0, 1_000)
+  var readings = Readings(in_volts.rate), first = 0
+  for segment in segments {
+    meter.join(edit readings, segment, first, meter.read(segment, first))
+    first += segment.samples.size / 3
+  }
+
+  readings.timeline.finish()
+}
+
+fn verdict(a: i16, b: i16, c: i16) -> Text {
+  found = events_in([segment_of(List.filled(8, [a, b, c]))])
+  found
+    .map(event => {
+      wires = event.wires.map(is_in => if is_in { "x" } else { "." }).join("")
+      "{event.kind} {wires} {if event.is_sure { "yes" } else { "maybe" }}"
+    })
+    .join(", ")
+}
+
+test verdict {
+  209, 230, 251  => ""
+  208, 209, 230  => "dip x.. maybe"
+  230, -205, 208 => "dip .xx maybe"
+  230, -204, 208 => "dip .xx yes"
+  251, 252, 255  => "swell .xx maybe"
+  -256, 230, 230 => "swell x.. yes"
+  0, 230, 300    => "dip x.. yes, swell ..x yes"
+  0, 0, 25       => "dip xxx yes"
+  0, 0, 24       => "outage xxx maybe"
+  0, 21, 0       => "outage xxx maybe"
+  20, -20, 20    => "outage xxx yes"
+}
+
+test "an error that's larger than a limit makes nothing sure, and hides nothing" {
+  found = events_in([segment_of(List.filled(8, [0, 0, 0]))], Supply { volts: 1, hz: 50 })
+  expect found.map(event => (event.kind, event.is_sure)) == [(:swell, false), (:outage, false)]
+}
+
+test "a reading lasts a turn of the wheel at the speed of its own first frame" {
+  var frames = List.filled(40, [i16(230); 3])
+  frames[9][0] = 1_000
+
+  // At frames 0, 4 and 8, a turn takes 16, 8 and 5.3 frames.
+  (speed, acceleration) = (quarter_turn / 4, quarter_turn / 16)
+  sign = each(1, -1)
+  wheel = model.Reading {
+    speed: sign * speed,
+    acceleration: sign * acceleration,
+    size: 1,
+    imbalance: 0,
+  }
+
+  [swell] = events_in([segment_of(frames, wheel)]) else panic("there's one swell")
+  expect (swell.start, swell.end, swell.worst.count) == (0, 16, 5)
+}
+
+test "a reading can run through any number of segments, but not past the last" (
+  frames: [[i16; 3]],
+) {
+  expect events_in(frames.chunks(each(1, 3, 8)).map(part => segment_of(part)))
+    == events_in([segment_of(frames)])
+}
