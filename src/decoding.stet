@@ -4,12 +4,16 @@ import io
 import parallel
 import ./elapsed { Elapsed }
 import ./file_format { BadFile, FileReader }
+import ./findings { Findings }
 import ./moments { Ledger }
 import ./range_coder { Malformed }
 import ./report { Report }
 import ./samples { spells, wire_count }
 import ./segment { Decoded, Segment }
 import ./settings { Rate, Settings }
+import ./supply { Supply }
+import ./tachometer { Tachometer }
+import ./voltmeter { Readings, Voltmeter }
 
 // This many segments are decoded at once.
 const batch_size = 8
@@ -63,11 +67,45 @@ pub fn decode(edit file: FileReader, span: Span, format: Format, write: fn([u8])
     for part in parts { write(part) }
   }
 
-  if first > 0 and file.frames <= first and file.frames < end {
-    fail PastTheEnd { length: Elapsed.at_frame(file.frames, settings.rate) }
+  check_reached(file, first, end)
+  if format == :raw and span.is_whole() { write(file.leftover) }
+}
+
+// Finds where the supply left its limits in a span. It reads just what `decode` would.
+pub fn find_events(edit file: FileReader, span: Span, supply: Supply) -> Findings {
+  settings = file.settings
+  (first, end) = span.frames(settings.rate)
+  volts = Voltmeter(supply, settings, first, end)
+  var readings = Readings(settings.rate), speeds = Tachometer(supply, settings.rate, first, end)
+  while next_batch(edit file, first, end) is some(batch) {
+    parts = parallel.map(batch, placed => {
+      decoded = placed.decode(settings)
+      own = volts.read(decoded, placed.start)
+      (decoded, own)
+    })
+
+    for i, (decoded, own) in parts {
+      volts.join(edit readings, decoded, batch[i].start, own)
+      speeds.add(decoded.log, batch[i].start)
+    }
   }
 
-  if format == :raw and span.is_whole() { write(file.leftover) }
+  check_reached(file, first, end)
+  var timeline = copy readings.timeline
+  timeline.append(speeds.timeline)
+  Findings {
+    settings,
+    frames: min(file.frames, end) - first,
+    frames_with_a_speed: speeds.seconds_with_a_speed * settings.rate,
+    events: timeline.finish(),
+  }
+}
+
+// This comes once there are no more batches.
+fn check_reached(file: FileReader, first: Size, end: Size) {
+  if first > 0 and file.frames <= first and file.frames < end {
+    fail PastTheEnd { length: Elapsed.at_frame(file.frames, file.settings.rate) }
+  }
 }
 
 // Returns the same report that encoding the file did.

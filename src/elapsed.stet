@@ -26,6 +26,8 @@ pub fn Elapsed.frames(self, rate: Rate) -> Size? {
   Size.of((i128(@milliseconds) * rate + 999) / 1_000)
 }
 
+pub fn Elapsed.in_seconds(self) -> Text { Seconds.units(@milliseconds).text() }
+
 pub Elapsed is Shown {
   fn text(self) -> Text {
     minutes = @milliseconds / 60_000

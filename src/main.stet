@@ -4,12 +4,14 @@ import io
 import sockets
 import system
 import tasks
+import ./cycles { TooFewSamples }
 import ./decoding { Format, PastTheEnd, Span }
 import ./demo
 import ./elapsed { Elapsed }
 import ./encoding
 import ./file_format { BadFile, Damage, FileReader }
 import ./settings { Rate, Scale, Settings, Volts, tolerance_for }
+import ./supply { Positive, Supply }
 
 // Codes a three-phase generator's voltages into a small file, and restores them.
 data Options { command: Command }
@@ -18,6 +20,7 @@ type Command =
   | encode(Encode)    // code a recording, and list its costliest moments
   | decode(Decode)    // restore a recording
   | moments(Moments)  // check a coded file, and list its costliest moments
+  | events(Events)    // list dips, swells, outages and wrong speeds
   | demo(Demo)        // make up a recording, for --rate 3200 --scale 0.02
 
 data Encode {
@@ -49,6 +52,24 @@ data Moments {
   top: Size = 10,         // how many moments to list
 }
 
+data Events {
+  input: cli.FileOrDash,  // the coded file
+  volts: Positive,        // the RMS voltage that each wire should have
+  hz: Positive,           // the speed that the generator should have
+  low: Positive?,         // a dip is under this, or else under 90% of --volts
+  high: Positive?,        // a swell is over this, or else over 110% of --volts
+  slow: Positive?,        // a slow second is under this, or else under 95% of --hz
+  fast: Positive?,        // a fast second is over this, or else over 105% of --hz
+  from: Elapsed?,         // start at this time, as in 26:01:30.5
+  to: Elapsed?,           // stop just before this time
+  csv: Bool,              // print only the events, in seconds and without units
+}
+  where is_in_order(from, to), "--from has to be before --to",
+    Supply { volts, hz, low, high, slow, fast }.has_volts_in_order(),
+    "--low has to be below --high",
+    Supply { volts, hz, low, high, slow, fast }.has_speeds_in_order(),
+    "--slow has to be below --fast"
+
 data Demo {
   output: cli.FileOrDash,  // the recording to write
   minutes: u32 = 10,       // how long it lasts
@@ -72,6 +93,19 @@ Decode is cli.Cli {
 }
 
 Moments is cli.Cli { input as "CODED" }
+
+Events is cli.Cli {
+  input as "CODED",
+  volts as "--volts VOLTS",
+  hz as "--hz HZ",
+  low as "--low VOLTS",
+  high as "--high VOLTS",
+  slow as "--slow HZ",
+  fast as "--fast HZ",
+  from as "--from TIME",
+  to as "--to TIME"
+}
+
 Demo is cli.Cli { output as "--out RECORDING" }
 
 // A file counts as coded if it begins with a sound header. Any other may be somebody's recording.
@@ -109,7 +143,7 @@ fn Command.saves_a_file(self) -> Bool {
   match self {
     :encode(_) => true
     :decode(options) => options.output.path() is not none
-    :moments(_) => false
+    :moments(_) | :events(_) => false
     :demo(options) => options.output.path() is not none
   }
 }
@@ -124,6 +158,7 @@ fn run_and_report(command: Command) -> u8 {
       BadOutput(:holds(:coded)) => "the output is a coded file, so it won't be replaced"
       BadOutput(:holds(:recording)) => "the output isn't a coded file, so it won't be replaced"
       PastTheEnd(past) => "the recording ends at {past.length}, so --from is too late"
+      TooFewSamples(_) => "too few samples in a cycle"
     }
 
     return io.report(1, "threephase: {system.unquoted_line(message)}")
@@ -134,7 +169,7 @@ fn run_and_report(command: Command) -> u8 {
 
 fn run(command: Command) {
   // Reading and printing can take hours, so a run looks at its output's name again after both.
-  claim if succeeds and command is not :moments(_) {
+  claim if succeeds and command is not :moments(_) and command is not :events(_) {
     after io.write_stdout(_) returned _ { check_replaceable returned _ }
       and after encoding.encode(_, _, _, _, _) returned _ { check_replaceable returned _ }
       and after decoding.decode(_, _, _, _) returned _ { check_replaceable returned _ }
@@ -148,6 +183,7 @@ fn run(command: Command) {
     :encode(options) => encode(options)
     :decode(options) => decode(options)
     :moments(options) => list_moments(options)
+    :events(options) => list_events(options)
     :demo(options) => make_demo(options)
   }
 }
@@ -189,6 +225,15 @@ fn list_moments(options: Moments) {
   check_apart(options.input.path(), output: none)
   var file = FileReader(io.reader_or_stdin(options.input.path()))
   io.write_stdout(decoding.survey(edit file, options.top).text())
+}
+
+fn list_events(options: Events) {
+  check_apart(options.input.path(), output: none)
+  var file = FileReader(io.reader_or_stdin(options.input.path()))
+  Events { volts, hz, low, high, slow, fast, from, to, .. } = options
+  supply = Supply { volts, hz, low, high, slow, fast }
+  findings = decoding.find_events(edit file, Span { from, to }, supply)
+  io.write_stdout(if options.csv { findings.csv() } else { findings.text() })
 }
 
 fn make_demo(options: Demo) {

@@ -356,3 +356,130 @@ test "a file of version 1 still restores to the same samples" with scenarios {
     expect crc.crc32(0, contents("restored")) == 0x82d2d2dd
   })
 }
+
+const list_events_in_it = "events s.3pw --volts 230 --hz 2"
+
+// Runs a test's commands on a machine where `s.3pw` has seven and a half eventful seconds.
+fn with_events(scene: fn()) {
+  runs = [
+    ("ZZZZZZ", 4),
+    ("ZZAAzz", 4),
+    ("ZZZZZZ", 2),
+    ("AAZZZZ", 4),
+    ("ZZZZZZ", 10),
+    ("ZZZZQQ", 4),
+    ("ZZZZZZ", 12),
+    ("\u{1}", 6 * 14),
+    ("ZZZZZZ", 6),
+    ("x", 1),
+  ]
+  with_recording(0, () => {
+    write_file("s.raw", runs.map(((part, times)) => part.repeat(times)).join(""))
+    expect run_command("encode s.raw s.3pw --rate 8 --scale 0.01 --error 2 --top 0").stdout == """
+      Length:   0:00:07.500, 60 samples on each wire
+      Size:     99 bytes, from 361
+      Error:    at most 2 V
+      Tracking: lost 0 times, 0:00:07.500 coded directly
+      Leftover: 1 byte
+
+      """
+    scene()
+  })
+}
+
+test "events are summed up and listed, from a file or a pipe" with scenarios {
+  listed = """
+    Checked: 0:00:07.500, with a speed for 0:00:00.000
+    Dip:     2, 0:00:02.250 in all, worst 168.4 V
+    Swell:   1, 0:00:01.000 in all, worst 312.8 V
+    Outage:  1, 0:00:02.250 in all, worst 4.0 V
+    Slow:    none
+    Fast:    none
+
+          Start       Lasted  Kind    Wires  Worst    Sure
+    0:00:00.250  0:00:01.750  dip     AB     168.4 V  yes
+    0:00:00.250  0:00:01.000  swell   C      312.8 V  yes
+    0:00:03.000  0:00:00.500  dip     C      208.5 V  maybe
+    0:00:04.750  0:00:02.250  outage  ABC    4.0 V    yes
+
+    """
+  with_events(() => {
+    expect run_command(list_events_in_it) == CommandResult { stdout: listed }
+    expect run_command("events - --volts 230 --hz 2", input: contents("s.3pw")).stdout == listed
+  })
+}
+
+const csv_heading = "start,lasted,kind,wires,worst,sure\n"
+
+test "a span has the events of the readings that are wholly in it" with scenarios {
+  with_events(() => {
+    expect run_command("{list_events_in_it} --csv --from 3 --to 3.5").stdout
+      == "{csv_heading}3.000,0.500,dip,C,208.5,maybe\n"
+    expect run_command("{list_events_in_it} --csv --from 3.001 --to 3.5").stdout == csv_heading
+    expect run_command("{list_events_in_it} --csv --from 3 --to 3.375").stdout == csv_heading
+    expect run_command("{list_events_in_it} --from 7.5")
+      == refusal("the recording ends at 0:00:07.500, so --from is too late")
+    expect run_command("{list_events_in_it} --from 7 --to 1:00").stdout == """
+      Checked: 0:00:00.500, with a speed for 0:00:00.000
+      Dip:     none
+      Swell:   none
+      Outage:  none
+      Slow:    none
+      Fast:    none
+
+      """
+  })
+}
+
+test "a recording that's empty, or shorter than a cycle, has no events" with scenarios {
+  (frames, length) = each((0, "0:00:00.000"), (15, "0:00:00.018"))
+  with_recording(frames, () => {
+    expect run_command(encode_it).exit_code == 0
+    listed = run_command("events coded --volts 9000000 --hz {each("50", "0.000000000001")}")
+    expect listed.stdout.starts_with("Checked: {length}, with a speed for 0:00:00.000\n")
+    expect listed.stdout.count("none") == 5
+  })
+}
+
+test "events aren't looked for with too few samples in a cycle" with scenarios {
+  with_events(() => {
+    expect run_command("events s.3pw --volts 230 --hz 2.5") == refusal("too few samples in a cycle")
+  })
+}
+
+test "limits that are missing, out of order or not above zero are refused" with scenarios {
+  limits = each(
+    "--volts 230",
+    "--hz 2",
+    "--volts 0 --hz 2",
+    "--volts 230 --hz -2",
+    "--volts 230 --hz 2 --low 0",
+    "--volts 230 --hz 2 --slow 0",
+    "--volts 230 --hz 2 --low 253",
+    "--volts 230 --hz 2 --high 207",
+    "--volts 230 --hz 2 --slow 2.1",
+    "--volts 230 --hz 2 --slow 3 --fast 2.5",
+    "--volts 230 --hz 2 --from 1 --to 1",
+  )
+  with_events(() => {
+    refused = run_command("events s.3pw {limits}")
+    expect (refused.exit_code, refused.stdout) == (2, "")
+  })
+}
+
+test "a damaged file lists no events, but the time that it gives can be asked for" with scenarios {
+  with_events(() => {
+    whole = run_command(list_events_in_it)
+    var coded = contents("s.3pw")
+    write_file("s.3pw", coded[..coded.size - 1])
+    expect run_command("{list_events_in_it} --csv")
+      == refusal("the coded file is cut short after 0:00:07.500")
+    expect run_command("{list_events_in_it} --to 0:00:07.500") == whole
+
+    coded[31] ^= 1
+    write_file("s.3pw", coded)
+    expect run_command(list_events_in_it) == refusal("the coded file is damaged after 0:00:00.000")
+    expect run_command("{list_events_in_it} --to 0:00:00.000 --csv")
+      == CommandResult { stdout: csv_heading }
+  })
+}

@@ -27,6 +27,9 @@ pub fn Supply.high_limit(self) -> Fine { limit(@high, @volts, 110) }
 pub fn Supply.slow_limit(self) -> Fine { limit(@slow, @hz, 95) }
 pub fn Supply.fast_limit(self) -> Fine { limit(@fast, @hz, 105) }
 
+pub fn Supply.has_volts_in_order(self) -> Bool { @low_limit() < @high_limit() }
+pub fn Supply.has_speeds_in_order(self) -> Bool { @slow_limit() < @fast_limit() }
+
 fn limit(given: Positive?, nominal: Positive, percent: u8) -> Fine {
   if given is some(figure) { fine(figure) } else { fine(nominal, percent) }
 }

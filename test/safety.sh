@@ -34,6 +34,7 @@ refused "$same" decode - coded --force < coded
 refused "$same" decode coded - >> coded
 refused "$same" decode - - < coded 1<> coded
 refused "$same" moments coded >> coded
+refused "$same" events coded --volts 230 --hz 50 >> coded
 
 kept="a coded file, so it won't be replaced"
 cat raw | refused "the output isn't $kept" encode - raw $options
