@@ -1,7 +1,7 @@
 // Says which frames a reading covers. One starts every half cycle, and lasts a turn of the wheel.
 import ./angles { whole_turn }
 import ./settings { Rate }
-import ./supply { Positive, fine, fine_per_whole }
+import ./supply { Figure, Positive }
 
 pub data TooFewSamples {}
 
@@ -10,7 +10,10 @@ pub data TooFewSamples {}
 pub type Cycles { rate: i128, hz: i128, nominal: i128, slowest: i128, fastest: i128 }
 
 pub fn Cycles.new(frame_rate: Rate, hertz: Positive) -> Cycles {
-  (rate, hz) = (i128(frame_rate) * fine_per_whole, fine(hertz))
+  // Small numbers are quicker to divide.
+  one = Figure(1).units
+  common = hertz.units.gcd(one)
+  (rate, hz) = (i128(frame_rate) * (one / common), i128(hertz.units / common))
   if rate < 4 * hz { fail TooFewSamples {} }
 
   Cycles {
@@ -30,7 +33,7 @@ pub fn Cycles.first_from(self, frame: Size) -> Int {
 
 // Returns the first frame that's at least this many half cycles into the recording.
 pub fn Cycles.start_of(self, number: Int) -> i128 {
-  @rate.mul_div(number, 2 * @hz, :ceiling) else panic("that's within a cycle of the recording")
+  (@rate * number + 2 * @hz - 1).floor_div(2 * @hz)
 }
 
 // `speed` is the wheel's at the reading's first frame, or none if it isn't tracked there.

@@ -25,15 +25,18 @@ pub fn Level.new(volts: Fine, scale: Scale) -> Level {
   Level { volts, scale, square: i32(square) }
 }
 
-pub fn Level.is_above(self, squares: MeanSquare) -> Bool { @compare(squares) > 0 }
-pub fn Level.is_below(self, squares: MeanSquare) -> Bool { @compare(squares) < 0 }
+pub inline fn Level.is_above(self, squares: MeanSquare) -> Bool { @compare(squares) > 0 }
+pub inline fn Level.is_below(self, squares: MeanSquare) -> Bool { @compare(squares) < 0 }
 
 // Returns 1, 0 or -1, as the level is above the RMS, equal to it or below it.
-fn Level.compare(self, squares: MeanSquare) -> Int {
+inline fn Level.compare(self, squares: MeanSquare) -> Int {
   if squares.sum < i128(@square) * squares.count { return 1 }
   if squares.sum >= (i128(@square) + 1) * squares.count { return -1 }
+  @compare_closely(squares)
+}
 
-  // Only an RMS that's very near the level needs numbers of over 128 bits.
+// Only an RMS that's very near the level needs numbers of over 128 bits.
+fn Level.compare_closely(self, squares: MeanSquare) -> Int {
   squared(@volts).mul_int(squares.count).compare(in_fine_volts(squares, @scale))
 }
 

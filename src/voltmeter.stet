@@ -4,7 +4,7 @@ import ./cycles { Cycles }
 import ./events { Event, Kind, Timeline }
 import ./rms { Level, Mean, MeanSquare }
 import ./samples { wire_count }
-import ./segment { Decoded, block_bits_for }
+import ./segment { Decoded, block_bits_for, max_frames }
 import ./settings { Rate, Settings }
 import ./supply { Fine, Supply, fine }
 
@@ -22,7 +22,7 @@ fn Limit.new(kind: Kind, volts: Fine, settings: Settings) -> Limit {
   }
 }
 
-fn passes(kind: Kind, squares: MeanSquare, level: Level) -> Bool {
+inline fn passes(kind: Kind, squares: MeanSquare, level: Level) -> Bool {
   if kind.is_too_high { level.is_below(squares) } else { level.is_above(squares) }
 }
 
@@ -39,24 +39,42 @@ fn Reading.add(edit self, samples: [i16], first: Size) {
   for wire, sum in sums_of_squares(samples[from..to]) { @sums[wire] += sum }
 }
 
+// Each lane keeps to one wire, since a row has a whole number of frames.
+const lane_count = 8 * wire_count
+
 simd fn sums_of_squares(samples: [i16]) -> [Int; wire_count] {
+  require samples.size <= max_frames * wire_count
+
+  var lanes = [0; lane_count]
+  rows = samples.size / lane_count
+  for row in 0..rows {
+    invariant every k in 0..lane_count { 0 <= lanes[k] <= row * (1 << 30) }
+
+    for k in 0..lane_count { lanes[k] += square(samples[row * lane_count + k]) }
+  }
+
   var sums = [0; wire_count]
-  for frame in 0..samples.size / wire_count {
-    for wire in 0..wire_count {
-      sample = i32(samples[frame * wire_count + wire])
-      sums[wire] += sample * sample
-    }
+  for frame in 0..8 {
+    for wire in 0..wire_count { sums[wire] += lanes[frame * wire_count + wire] }
+  }
+
+  for frame in rows * 8..samples.size / wire_count {
+    for wire in 0..wire_count { sums[wire] += square(samples[frame * wire_count + wire]) }
   }
 
   sums
 }
 
+inline fn square(sample: i16) -> Int { Int(sample) * Int(sample) }
+
 // Returns the reading as an event, if it passes the limit. `decides` is the sum for its worst wire,
 // or for an outage, which takes all three, its best.
-fn Reading.against(self, limit: Limit, decides: i128) -> Event? {
-  kind = limit.kind
-  if not passes(kind, @squares(decides), limit.maybe) { return none }
+inline fn Reading.against(self, limit: Limit, decides: i128) -> Event? {
+  if passes(limit.kind, @squares(decides), limit.maybe) { @as_event(limit, decides) } else { none }
+}
 
+fn Reading.as_event(self, limit: Limit, decides: i128) -> Event {
+  kind = limit.kind
   [a, b, c] = arrays.map(@sums, sum => @squares(sum))
   Event {
     kind,
@@ -122,7 +140,7 @@ pub fn Voltmeter.join(self, edit so_far: Readings, segment: Decoded, first: Size
   so_far.unfinished.extend(own.unfinished)
 }
 
-fn Voltmeter.feed(
+inline fn Voltmeter.feed(
   self,
   edit readings: Readings,
   take reading: Reading,
@@ -141,7 +159,7 @@ fn Voltmeter.feed(
 }
 
 // Returns any outage or dip, and any swell.
-fn Voltmeter.judge(self, reading: Reading) -> (Event?, Event?) {
+inline fn Voltmeter.judge(self, reading: Reading) -> (Event?, Event?) {
   [a, b, c] = reading.sums
   (lowest, highest) = (min(a, min(b, c)), max(a, max(b, c)))
   too_low = reading.against(@outage, highest) else reading.against(@dip, lowest)

@@ -83,3 +83,11 @@ test "a reading can run through any number of segments, but not past the last" (
   expect events_in(frames.chunks(each(1, 3, 8)).map(part => segment_of(part)))
     == events_in([segment_of(frames)])
 }
+
+test "the squares are summed on their own wires, in whole rows and after them" (
+  frames: [[i16; 3]],
+) {
+  repeated = List.filled(each(1, 9), copy frames).flat_map(part => part)
+  sums = sums_of_squares(segment_of(repeated).samples)
+  for wire, sum in sums { expect sum == repeated.sum(frame => Int(frame[wire]).pow(2)) }
+}
