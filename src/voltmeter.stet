@@ -1,9 +1,12 @@
 // Takes a reading of each wire's RMS every half cycle, and judges it against the supply's limits.
+part soundness
+
 import arrays
 import ./cycles { Cycles }
+import ./error_bound { rms_moves_by_at_most_the_error, squares_on }
 import ./events { Event, Kind, Timeline }
-import ./rms { Level, Mean, MeanSquare }
-import ./samples { wire_count }
+import ./rms { Level, Mean, MeanSquare, is_over, is_under }
+import ./samples { is_faithful, wire_count }
 import ./segment { Decoded, block_bits_for, max_frames }
 import ./settings { Rate, Settings }
 import ./supply { Fine, Supply, fine }
@@ -23,6 +26,8 @@ fn Limit.new(kind: Kind, volts: Fine, settings: Settings) -> Limit {
 }
 
 inline fn passes(kind: Kind, squares: MeanSquare, level: Level) -> Bool {
+  claim result == is_past(kind, squares.sum, squares.count, level)
+
   if kind.is_too_high { level.is_below(squares) } else { level.is_above(squares) }
 }
 
@@ -45,12 +50,25 @@ const lane_count = 8 * wire_count
 simd fn sums_of_squares(samples: [i16]) -> [Int; wire_count] {
   require samples.size <= max_frames * wire_count
 
+  claim every wire in 0..wire_count {
+    result[wire] == squares_on(wire, samples, samples.size / wire_count)
+  }
+
   var lanes = [0; lane_count]
   rows = samples.size / lane_count
   for row in 0..rows {
     invariant every k in 0..lane_count { 0 <= lanes[k] <= row * (1 << 30) }
+    invariant every wire in 0..wire_count {
+      lanes_on(wire, lanes) == squares_on(wire, samples, 8 * row)
+    }
 
     for k in 0..lane_count { lanes[k] += square(samples[row * lane_count + k]) }
+    prove every wire in 0..wire_count {
+      lanes_on(wire, lanes) == squares_on(wire, samples, 8 * row + 8)
+    } by {
+      cases wire
+      unfold squares_on(wire, samples, 8 * row + 8) 8
+    }
   }
 
   var sums = [0; wire_count]
@@ -59,10 +77,25 @@ simd fn sums_of_squares(samples: [i16]) -> [Int; wire_count] {
   }
 
   for frame in rows * 8..samples.size / wire_count {
+    invariant every wire in 0..wire_count { sums[wire] == squares_on(wire, samples, frame) }
+
     for wire in 0..wire_count { sums[wire] += square(samples[frame * wire_count + wire]) }
   }
 
   sums
+}
+
+spec fn lanes_on(wire: Int, lanes: [Int; lane_count]) -> Int {
+  require 0 <= wire < wire_count
+
+  lanes[wire]
+    + lanes[wire + 3]
+    + lanes[wire + 6]
+    + lanes[wire + 9]
+    + lanes[wire + 12]
+    + lanes[wire + 15]
+    + lanes[wire + 18]
+    + lanes[wire + 21]
 }
 
 inline fn square(sample: i16) -> Int { Int(sample) * Int(sample) }
@@ -74,6 +107,9 @@ inline fn Reading.against(self, limit: Limit, decides: i128) -> Event? {
 }
 
 fn Reading.as_event(self, limit: Limit, decides: i128) -> Event {
+  claim @is_listed_as(result, limit)
+  claim result.is_sure == is_past(limit.kind, decides, @end - @start, limit.surely)
+
   kind = limit.kind
   [a, b, c] = arrays.map(@sums, sum => @squares(sum))
   Event {
@@ -102,8 +138,11 @@ pub type Voltmeter {
   dip: Limit,
   swell: Limit,
 }
+  claim @outage.kind == :outage and @dip.kind == :dip and @swell.kind == :swell
 
 pub fn Voltmeter.new(supply: Supply, settings: Settings, first: Size, end: Size) -> Voltmeter {
+  claim if succeeds { result.is_for(supply, settings) }
+
   Voltmeter {
     rate: settings.rate,
     first,
@@ -160,8 +199,23 @@ inline fn Voltmeter.feed(
 
 // Returns any outage or dip, and any swell.
 inline fn Voltmeter.judge(self, reading: Reading) -> (Event?, Event?) {
+  spec is_out = every wire in 0..wire_count { reading.is_past(@outage.kind, @outage.maybe, wire) }
+  claim if is_out {
+    result.0 is some(event) and reading.is_outage(event, @outage)
+  } else {
+    reading.has_verdict(result.0, @dip)
+  }
+
+  claim reading.has_verdict(result.1, @swell)
+
   [a, b, c] = reading.sums
   (lowest, highest) = (min(a, min(b, c)), max(a, max(b, c)))
+  proof wires_keep_their_order(reading, @outage.maybe)
+  proof wires_keep_their_order(reading, @outage.surely)
+  proof wires_keep_their_order(reading, @dip.maybe)
+  proof wires_keep_their_order(reading, @dip.surely)
+  proof wires_keep_their_order(reading, @swell.maybe)
+  proof wires_keep_their_order(reading, @swell.surely)
   too_low = reading.against(@outage, highest) else reading.against(@dip, lowest)
   (too_low, reading.against(@swell, highest))
 }
