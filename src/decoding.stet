@@ -73,6 +73,11 @@ pub fn decode(edit file: FileReader, span: Span, format: Format, write: fn([u8])
 
 // Finds where the supply left its limits in a span. It reads just what `decode` would.
 pub fn find_events(edit file: FileReader, span: Span, supply: Supply) -> Findings {
+  // A file that was cut short within the span never passes for a healthy one.
+  claim if succeeds and not file.has_ended {
+    every frame in file.frames..endless { not span.has(frame, old file.settings.rate) }
+  }
+
   settings = file.settings
   (first, end) = span.frames(settings.rate)
   volts = Voltmeter(supply, settings, first, end)

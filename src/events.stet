@@ -31,12 +31,22 @@ pub data Event {
 pub fn Event.frames(self) -> Size { @end - @start }
 
 fn Event.take_in(edit self, other: Event) {
+  claim @kind == old @kind
+    and @start == min(old @start, other.start)
+    and @end == max(old @end, other.end)
+  claim @is_sure == (old @is_sure or (other.kind == @kind and other.is_sure))
+
   self = Event { ..self, start: min(@start, other.start), end: max(@end, other.end) }
   @worst = @kind.worse(@worst, other.worst)
   for wire in 0..wire_count { @wires[wire] = @wires[wire] or other.wires[wire] }
 
   // A dip that's sure has only passed its own limit, and not an outage's.
   if other.kind == @kind and other.is_sure { @is_sure = true }
+}
+
+// Whether one event has all the frames from `start` up to `end`.
+spec fn covers(events: [Event], start: Int, end: Int) -> Bool {
+  any event in events { event.start <= start and end <= event.end }
 }
 
 // The events of each kind so far, in order, and at least a second apart.
@@ -47,8 +57,21 @@ pub fn Timeline.new(rate: Rate) -> Timeline { Timeline { rate } }
 // Readings differ in length, so they needn't come quite in order. But each has to end after all the
 // earlier ones of its kind have started.
 pub fn Timeline.add(edit self, take event: Event) {
-  edit earlier = @by_kind[Int(event.kind)]
-  while earlier.last() is some(last) and event.start - last.end < @rate {
+  join(edit @by_kind[Int(event.kind)], event, @rate)
+}
+
+fn join(edit earlier: List<Event>, take event: Event, rate: Rate) {
+  // Neither the new reading nor any earlier one is lost.
+  claim covers(earlier, (old event).start, (old event).end)
+  claim every one in old earlier { covers(earlier, one.start, one.end) }
+
+  while earlier.last() is some(last) and event.start - last.end < rate {
+    invariant earlier.size <= (old earlier).size and earlier == (old earlier)[..earlier.size]
+    invariant event.start <= (old event).start and (old event).end <= event.end
+    invariant every i in earlier.size..(old earlier).size {
+      event.start <= (old earlier)[i].start and (old earlier)[i].end <= event.end
+    }
+
     event.take_in(last)
     _ = earlier.pop()
   }
@@ -64,18 +87,24 @@ pub fn Timeline.append(edit self, later: Timeline) {
 
 // Returns every event, by its start.
 pub fn Timeline.finish(take self) -> List<Event> {
+  dips = replace(edit @by_kind[Int(Kind.dip)], [])
   var events = List<Event>()
-  for dip in replace(edit @by_kind[Int(Kind.dip)], []) {
-    edit outages = @by_kind[Int(Kind.outage)]
-    next = outages.partition_point(outage => outage.end <= dip.start)
-    if dip.frames() < @rate and next < outages.size and outages[next].start < dip.end {
-      outages[next].take_in(dip)
-    } else {
-      events.push(dip)
-    }
+  for dip in dips {
+    if not absorb(edit @by_kind[Int(Kind.outage)], dip, @rate) { events.push(dip) }
   }
 
   for others in @by_kind { events.extend(others) }
   events.sort_by(event => (event.start, Int(event.kind)))
   events
+}
+
+// Returns true if the dip has become part of an outage.
+fn absorb(edit outages: List<Event>, dip: Event, rate: Rate) -> Bool {
+  claim if result { dip.frames() < rate and covers(outages, dip.start, dip.end) }
+  claim every one in old outages { covers(outages, one.start, one.end) }
+
+  next = outages.partition_point(outage => outage.end <= dip.start)
+  if dip.frames() >= rate or next == outages.size or outages[next].start >= dip.end { return false }
+  outages[next].take_in(dip)
+  true
 }

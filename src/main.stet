@@ -228,6 +228,9 @@ fn list_moments(options: Moments) {
 }
 
 fn list_events(options: Events) {
+  // A file that's refused prints nothing.
+  claim before io.write_stdout(_) { decoding.find_events returned _ }
+
   check_apart(options.input.path(), output: none)
   var file = FileReader(io.reader_or_stdin(options.input.path()))
   Events { volts, hz, low, high, slow, fast, from, to, .. } = options
