@@ -69,8 +69,9 @@ proof fn squares_are_near(one: Int, other: Int, volts: Int, error: Int) {
 
   claim volts * (other * other) <= (volts + error) * (one * one + volts * error)
 
+  // The worst `other` is `error` further from zero, and then the claim's two sides differ by this
+  // multiple of a square.
   size = max(one, -one)
-  prove other * other <= (size + error) * (size + error)
   prove error * ((size - volts) * (size - volts)) >= 0
 }
 

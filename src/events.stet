@@ -66,12 +66,6 @@ fn join(edit earlier: List<Event>, take event: Event, rate: Rate) {
   claim every one in old earlier { covers(earlier, one.start, one.end) }
 
   while earlier.last() is some(last) and event.start - last.end < rate {
-    invariant earlier.size <= (old earlier).size and earlier == (old earlier)[..earlier.size]
-    invariant event.start <= (old event).start and (old event).end <= event.end
-    invariant every i in earlier.size..(old earlier).size {
-      event.start <= (old earlier)[i].start and (old earlier)[i].end <= event.end
-    }
-
     event.take_in(last)
     _ = earlier.pop()
   }

@@ -57,6 +57,7 @@ simd fn sums_of_squares(samples: [i16]) -> [Int; wire_count] {
   var lanes = [0; lane_count]
   rows = samples.size / lane_count
   for row in 0..rows {
+    // This takes the guards out of the sums, so that they can be done in vectors.
     invariant every k in 0..lane_count { 0 <= lanes[k] <= row * (1 << 30) }
     invariant every wire in 0..wire_count {
       lanes_on(wire, lanes) == squares_on(wire, samples, 8 * row)
@@ -67,7 +68,6 @@ simd fn sums_of_squares(samples: [i16]) -> [Int; wire_count] {
       lanes_on(wire, lanes) == squares_on(wire, samples, 8 * row + 8)
     } by {
       cases wire
-      unfold squares_on(wire, samples, 8 * row + 8) 8
     }
   }
 
@@ -210,12 +210,8 @@ inline fn Voltmeter.judge(self, reading: Reading) -> (Event?, Event?) {
 
   [a, b, c] = reading.sums
   (lowest, highest) = (min(a, min(b, c)), max(a, max(b, c)))
-  proof wires_keep_their_order(reading, @outage.maybe)
-  proof wires_keep_their_order(reading, @outage.surely)
   proof wires_keep_their_order(reading, @dip.maybe)
   proof wires_keep_their_order(reading, @dip.surely)
-  proof wires_keep_their_order(reading, @swell.maybe)
-  proof wires_keep_their_order(reading, @swell.surely)
   too_low = reading.against(@outage, highest) else reading.against(@dip, lowest)
   (too_low, reading.against(@swell, highest))
 }
