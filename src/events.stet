@@ -96,6 +96,10 @@ pub fn Timeline.finish(take self) -> List<Event> {
 fn absorb(edit outages: List<Event>, dip: Event, rate: Rate) -> Bool {
   claim if result { dip.frames() < rate and covers(outages, dip.start, dip.end) }
   claim every one in old outages { covers(outages, one.start, one.end) }
+  claim outages.size == (old outages).size
+  claim every i in 0..outages.size {
+    if (old outages)[i].kind != dip.kind { outages[i].is_sure == (old outages)[i].is_sure }
+  }
 
   next = outages.partition_point(outage => outage.end <= dip.start)
   if dip.frames() >= rate or next == outages.size or outages[next].start >= dip.end { return false }
