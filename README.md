@@ -2,6 +2,7 @@
 
 Codes a generator's three voltages into a file that's small enough to send over a weak connection,
 and lists the moments that cost the most. You choose how many volts a restored sample may be off by.
+From that file alone, it also lists the dips, swells, outages and wrong speeds.
 
 The voltages normally rise and fall in turn, like three points on a spinning wheel. The coder tracks
 that wheel in fixed-point arithmetic, and records its speed, size, imbalance and ripples (up to the
@@ -51,6 +52,65 @@ then has a line such as "Leftover: 5 bytes". Its Length counts whole sets, and i
 A raw `decode` with neither `--from` nor `--to` ends with those bytes. A span, or any CSV, has whole
 sets only. Builds that refuse such a recording call its coded file damaged, so update both ends.
 
+## Listing events
+A costly moment needn't be a harmful one, and a slow runaway costs almost nothing. `events` says
+when the supply left its limits, where, how far and for how long:
+
+    out/threephase events village.3pw --volts 230 --hz 50
+
+    Checked: 0:10:00.000, with a speed for 0:09:34.000
+    Dip:     4, 0:00:14.541 in all, worst 16.2 V
+    Swell:   none
+    Outage:  1, 0:00:26.200 in all, worst 0.0 V
+    Slow:    2, 0:00:14.000 in all, worst 17.4 Hz
+    Fast:    none
+
+          Start       Lasted  Kind    Wires  Worst    Sure
+    0:00:59.990  0:00:00.820  dip     ABC    169.5 V  yes
+    0:02:30.290  0:00:00.470  dip     B      35.7 V   yes
+    0:06:00.000  0:00:07.000  slow    -      17.5 Hz  -
+    0:06:00.460  0:00:06.590  dip     ABC    16.3 V   yes
+    0:06:06.880  0:00:26.200  outage  ABC    0.0 V    yes
+    0:06:33.000  0:00:07.000  slow    -      17.4 Hz  -
+    0:06:33.010  0:00:06.660  dip     ABC    16.2 V   yes
+
+| Kind | When | Unless you give it, the limit is |
+|-|-|-|
+| outage | all three wires are under a tenth of `--volts` | |
+| dip | otherwise, any wire is under `--low` | 90% of `--volts` |
+| swell | any wire is over `--high` | 110% of `--volts` |
+| slow | a second's speed is under `--slow` | 95% of `--hz` |
+| fast | a second's speed is over `--fast` | 105% of `--hz` |
+
+Each lower limit has to be below its upper one, and the rate at least four times `--hz`.
+
+**Voltage.** A reading is each wire's RMS over one cycle, offset included. One starts every half
+cycle of `--hz` from the recording's start, and lasts one turn of the wheel. Where the wheel isn't
+tracked, or is under half or over twice `--hz`, it lasts one cycle of `--hz`. So **a spike that's
+much shorter than a cycle may show only in `moments`.**
+
+A reading can be off by the file's error, so one that comes within that of a limit counts too. Sure
+is "yes" if some reading passed the limit by more than the error, and otherwise "maybe". Worst is
+the restored figure. Equal isn't under or over.
+
+**Speed.** Each whole second that's tracked throughout has a speed, which is the wheel's mean Hz,
+ignoring direction. Other seconds are never slow or fast, so the first line says how much had one.
+
+Readings or seconds of one kind are one event if they're less than a second apart. A dip of under a
+second that overlaps an outage then becomes part of it.
+
+`--csv` prints only the events, in seconds and without units. `--from` and `--to` work as in
+`decode`, and only the readings and seconds that are wholly in the span count. A damaged file prints
+nothing, but `--to` the time in its message still works.
+
+    out/threephase events village.3pw --volts 230 --hz 50 --low 195.5 --slow 49.2 \
+      --from 1:00.255 --to 2:30.5 --csv
+
+    start,lasted,kind,wires,worst,sure
+    60.260,0.220,dip,ABC,188.1,yes
+    61.000,2.000,slow,-,48.4,-
+    150.290,0.210,dip,B,35.7,yes
+
 ## Replacing files
 A file is only replaced with `--force`. Even then:
 - `encode` replaces only a coded file or an empty one.
@@ -77,6 +137,10 @@ Choose an error that's well above the logger's noise, since noise can't be predi
 Memory doesn't grow with the recording. It was 30 MB for the demo, and 140 MB for pure noise.
 slow/weeks.sh runs three whole weeks. The format is described at the top of src/file_format.stet.
 
+`events` takes about 8 seconds for that week at an error of 2, where `decode` takes 6 if its output
+is thrown away. Its work goes by the reading, so it takes 2.5 times as long as `decode` with 16
+samples in a cycle, and 4 times with 8. Its memory grows only with the number of events.
+
 ## Limits
 - Three wires at nearly one voltage make no wheel, so they're coded directly. That takes about 2.5 KB
   a second at the example's settings, where a wheel takes a few bytes.
@@ -96,7 +160,14 @@ slow/weeks.sh runs three whole weeks. The format is described at the top of src/
 - Three steps of restoring a span: `--from` and `--to` turn into exactly the samples taken from the
   one time until just before the other, no segment that has any of them is skipped, and each
   segment is cut to just those. Putting these steps together, and writing CSV, is only tested.
-- `decode` only succeeds once it has read to the end of that span, or to the file's end marker.
+- `decode` and `events` only succeed once they've read to the end of that span, or to the file's end
+  marker. `events` lists nothing until then.
+- For one reading in `events`, given its restored samples' sums of squares: if the original was
+  under the low limit or over the high one on a wire, the reading counts as an event on that wire.
+  If it's sure, the original really passed that kind's limit. The comparisons are exact.
+- Three other steps of `events`: squares are added up correctly within a segment, joining a reading
+  to an event or a dip to an outage leaves all their samples covered, and a dip that's taken in
+  never makes an outage sure. Putting these steps together is only tested.
 - Files are only written by Stet's all-or-nothing saves. A run that exits with 0 has saved its
   output, and a run never reports a failure once it has. Ctrl-C can still end it just afterward.
 - Whatever a segment says its size is, under 17 MB of the coded file is asked for at once.
@@ -117,6 +188,10 @@ stops if a segment would be too large for the decoder. Even pure noise takes an 
 - Locking, following, losing the lock and finding it again, keeping it from one segment to the next
   even with wires dead, and how small the files are.
 - The list of moments, its Hz and volts, and that a run of direct coding takes one row at most.
+- The list of events as a whole: the default limits, where readings start and end, carrying them
+  across segments, speeds, which readings join, Worst and the layout. It's compared with a plain
+  model on generated recordings. Those also test, against the original, that coding hides no harm
+  and that a "yes" really happened.
 - That a damaged file is refused, by its checksums.
 - That the input is never written to, and that another file is only replaced as "Replacing files"
   says. A file that's piped in counts as another file.

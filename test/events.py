@@ -59,8 +59,8 @@ def events_in(seconds, running_at):
     return [line.split(",") for line in lines[1:]]
 
 
-# A slow runaway to 290 V and 62 Hz costs almost nothing. It passes 52.5 Hz at 25 s. It passes 251 V,
-# which is the limit less the error, at 42 s, and a reading may be off by the 2 V of 4 s.
+# A slow runaway to 290 V and 62 Hz passes 52.5 Hz at 25 s. It passes 251 V, which is the limit less
+# the error, at 42 s. A reading may be off by that error, which it gains in 4 s.
 fast, swell = events_in(120, lambda time: (230 + time / 2, 50 + time / 10))
 assert fast[:4] == ["25.000", "95.000", "fast", "-"] and abs(float(fast[4]) - 61.95) < 0.06, fast
 assert 38 <= float(swell[0]) <= 46 and float(swell[0]) + float(swell[1]) > 119.98, swell
