@@ -1,7 +1,6 @@
 // Takes a reading of each wire's RMS every half cycle, and judges it against the supply's limits.
 part soundness
 
-import arrays
 import ./cycles { Cycles }
 import ./error_bound { rms_moves_by_at_most_the_error, squares_on }
 import ./events { Event, Kind, Timeline }
@@ -111,13 +110,17 @@ fn Reading.as_event(self, limit: Limit, decides: i128) -> Event {
   claim result.is_sure == is_past(limit.kind, decides, @end - @start, limit.surely)
 
   kind = limit.kind
-  [a, b, c] = arrays.map(@sums, sum => @squares(sum))
+  (a, b, c) = (@squares(@sums[0]), @squares(@sums[1]), @squares(@sums[2]))
   Event {
     kind,
     start: @start,
     end: @end,
     worst: kind.worse(a, kind.worse(b, c)),
-    wires: arrays.map([a, b, c], squares => passes(kind, squares, limit.maybe)),
+    wires: [
+      passes(kind, a, limit.maybe),
+      passes(kind, b, limit.maybe),
+      passes(kind, c, limit.maybe),
+    ],
     is_sure: passes(kind, @squares(decides), limit.surely),
   }
 }
