@@ -1,7 +1,11 @@
 # Notes
 
 ## Open questions
-None.
+- Should a `--margin` that's under the file's error be used as it is? Its ticket says that the margin
+  takes the error's place, and may be zero. But that would break rules 10 and 11, which the ticket
+  doesn't lift. At an error of 4 V and a margin of 0, an original of 205 V that's restored as 208 V
+  wouldn't be listed, and one of 209 V that's restored as 206 V would be a "yes". So for now such a
+  file is judged by its own error, and a line on standard error says so.
 
 ## Rules that must always hold
 1. Every restored sample, on all three wires, is within the voltage error that we chose.
@@ -18,6 +22,8 @@ None.
 10. Coding never hides harm: wherever the original, over a reading's samples, was under `--low` or
     over `--high`, a listed event covers those samples.
 11. An event marked "yes" really passed its limit in the original.
+12. Without `--margin`, readings are judged by the file's error.
+13. The margin never changes a slow or fast event.
 
 ## Other rules
 - The error is rounded down to a whole number of counts, and the report gives the one that was used.
@@ -59,8 +65,11 @@ None.
   break a run. `--top` applies after each run has been cut to one row.
 - The six figures that `events` takes are read like `--error`: up to 12 decimal places, and up to
   about 9.2 million. Their percentages, and every comparison with them, are exact.
+- `--margin` is read the same way, may be zero, and isn't rounded to counts. It's compared with the
+  error that the file's report gives, which may be under the `--error` that was asked for.
+- A run whose margin was too small still exits with 0. One that refuses its file doesn't mention it.
 - A default counts when limits are compared, so `--volts 230 --low 253` exits with 2.
-- A reading can be a swell as well as an outage, if the error is large or `--high` is small.
+- A reading can be a swell as well as an outage, if the margin is large or `--high` is small.
 - The gap before a reading is counted from the latest end in the event so far. A gap of exactly a
   second starts a new event, so slow or fast seconds only join if they're next to each other.
 - A dip overlaps an outage only if they share a sample. Outages aren't joined again once they've
