@@ -10,7 +10,7 @@ import ./demo
 import ./elapsed { Elapsed }
 import ./encoding
 import ./file_format { BadFile, Damage, FileReader }
-import ./settings { Rate, Scale, Settings, Volts, tolerance_for }
+import ./settings { Rate, Scale, Settings, VoltageError, tolerance_for }
 import ./supply { Positive, Supply }
 
 // Codes a three-phase generator's voltages into a small file, and restores them.
@@ -60,6 +60,7 @@ data Events {
   high: Positive?,        // a swell is over this, or else over 110% of --volts
   slow: Positive?,        // a slow second is under this, or else under 95% of --hz
   fast: Positive?,        // a fast second is over this, or else over 105% of --hz
+  margin: VoltageError?,  // judge readings by this in place of the file's error, if it's larger
   from: Elapsed?,         // start at this time, as in 26:01:30.5
   to: Elapsed?,           // stop just before this time
   csv: Bool,              // print only the events, in seconds and without units
@@ -75,8 +76,6 @@ data Demo {
   minutes: u32 = 10,       // how long it lasts
   force: Bool,             // replace the output, unless it's a coded file
 }
-
-type VoltageError = Volts where it >= 0, "can't be negative"
 
 Options is cli.Cli { command as "COMMAND" }
 
@@ -102,6 +101,7 @@ Events is cli.Cli {
   high as "--high VOLTS",
   slow as "--slow HZ",
   fast as "--fast HZ",
+  margin as "--margin VOLTS",
   from as "--from TIME",
   to as "--to TIME"
 }
@@ -233,9 +233,17 @@ fn list_events(options: Events) {
 
   check_apart(options.input.path(), output: none)
   var file = FileReader(io.reader_or_stdin(options.input.path()))
-  Events { volts, hz, low, high, slow, fast, from, to, .. } = options
-  supply = Supply { volts, hz, low, high, slow, fast }
+  Events { volts, hz, low, high, slow, fast, margin, from, to, .. } = options
+  supply = Supply { volts, hz, low, high, slow, fast, margin }
   findings = decoding.find_events(edit file, Span { from, to }, supply)
+
+  // The engineer mustn't think that this file was judged like the others.
+  used = supply.margin_for(file.settings)
+  if margin is some(given) and given != used {
+    error = used.text().without_trailing_zeros()
+    io.print_error("threephase: --margin is under the file's error, so {error} V was used")
+  }
+
   io.write_stdout(if options.csv { findings.csv() } else { findings.text() })
 }
 

@@ -13,7 +13,7 @@ pub fn Report.text(take self) -> Text {
   original_bytes = frames * frame_bytes + @leftover_bytes
   length = Elapsed.at_frame(frames, @settings.rate)
   direct = Elapsed.at_frame(@ledger.direct_frames, @settings.rate)
-  error = (@settings.scale * @settings.tolerance).text().without_trailing_zeros()
+  error = @settings.error().text().without_trailing_zeros()
 
   var text = "Length:   {length}, {frames.with_commas()} samples on each wire\n"
   text.add("Size:     {@coded_bytes.with_commas()} bytes, from {original_bytes.with_commas()}\n")

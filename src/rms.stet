@@ -23,7 +23,7 @@ pub spec fn is_over(sum: Int, count: Int, step: Int, volts: Int) -> Bool {
   volts < 0 or sum * (step * step) > volts * volts * count
 }
 
-// A voltage to compare an RMS with. It may be negative, once the error has been taken off a limit.
+// A voltage to compare an RMS with. It may be negative, once the margin has been taken off a limit.
 // `square` is its square in counts, with its sign. That's rounded down, and goes no further than
 // just past what samples can reach.
 pub type Level { pub readonly volts: Fine, pub readonly scale: Scale, square: i32 }

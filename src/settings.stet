@@ -1,6 +1,7 @@
 // What the user says about a recording, and how volts relate to the logger's counts.
 
 pub type Volts = Decimal(12)
+pub type VoltageError = Volts where it >= 0, "can't be negative"
 
 // The volts in one count. The largest lets a logger measure three million volts.
 pub type Scale = Volts where 0 < it <= 100
@@ -13,6 +14,9 @@ const max_tolerance = 65_535
 pub type Tolerance = Int where 0 <= it <= max_tolerance
 
 pub data Settings { rate: Rate, scale: Scale, tolerance: Tolerance }
+
+// The most that a restored sample may be off by.
+pub fn Settings.error(self) -> Volts { @scale * @tolerance }
 
 // Returns the most counts that fit in a voltage error.
 pub fn tolerance_for(error: Volts, scale: Scale) -> Tolerance {

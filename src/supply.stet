@@ -1,5 +1,5 @@
 // What the supply is meant to be, and the limits that it has to keep to.
-import ./settings { Volts }
+import ./settings { Settings, VoltageError, Volts }
 
 // Volts or hertz, as the user writes them. Both have the same places.
 pub type Figure = Volts
@@ -19,6 +19,7 @@ pub data Supply {
   high: Positive? = none,
   slow: Positive? = none,
   fast: Positive? = none,
+  margin: VoltageError? = none,
 }
 
 pub fn Supply.outage_limit(self) -> Fine { fine(@volts, 10) }
@@ -26,6 +27,12 @@ pub fn Supply.low_limit(self) -> Fine { limit(@low, @volts, 90) }
 pub fn Supply.high_limit(self) -> Fine { limit(@high, @volts, 110) }
 pub fn Supply.slow_limit(self) -> Fine { limit(@slow, @hz, 95) }
 pub fn Supply.fast_limit(self) -> Fine { limit(@fast, @hz, 105) }
+
+// Returns how far a file's readings are taken to be off. Any less than the file's own error could
+// hide harm in the original, or be sure of harm that never happened.
+pub fn Supply.margin_for(self, settings: Settings) -> Volts {
+  if @margin is some(given) { max(given, settings.error()) } else { settings.error() }
+}
 
 pub fn Supply.has_volts_in_order(self) -> Bool { @low_limit() < @high_limit() }
 pub fn Supply.has_speeds_in_order(self) -> Bool { @slow_limit() < @fast_limit() }

@@ -7,21 +7,16 @@ import ./events { Event, Kind, Timeline }
 import ./rms { Level, Mean, MeanSquare, is_over, is_under }
 import ./samples { is_faithful, wire_count }
 import ./segment { Decoded, block_bits_for, max_frames }
-import ./settings { Rate, Settings }
+import ./settings { Rate, Scale, Settings }
 import ./supply { Fine, Supply, fine }
 
-// A restored RMS is within the error of the original's. So the original may have passed a limit if
+// A restored RMS is within the margin of the original's. So the original may have passed a limit if
 // the restored one passes `maybe`, and surely did if it passes `surely`.
 type Limit { kind: Kind, maybe: Level, surely: Level }
 
-fn Limit.new(kind: Kind, volts: Fine, settings: Settings) -> Limit {
-  error = fine(settings.scale) * settings.tolerance
-  margin = if kind.is_too_high { -error } else { error }
-  Limit {
-    kind,
-    maybe: Level(volts + margin, settings.scale),
-    surely: Level(volts - margin, settings.scale),
-  }
+fn Limit.new(kind: Kind, volts: Fine, margin: Fine, scale: Scale) -> Limit {
+  inward = if kind.is_too_high { -margin } else { margin }
+  Limit { kind, maybe: Level(volts + inward, scale), surely: Level(volts - inward, scale) }
 }
 
 inline fn passes(kind: Kind, squares: MeanSquare, level: Level) -> Bool {
@@ -146,14 +141,15 @@ pub type Voltmeter {
 pub fn Voltmeter.new(supply: Supply, settings: Settings, first: Size, end: Size) -> Voltmeter {
   claim if succeeds { result.is_for(supply, settings) }
 
+  margin = fine(supply.margin_for(settings))
   Voltmeter {
     rate: settings.rate,
     first,
     end,
     cycles: Cycles(settings.rate, supply.hz),
-    outage: Limit(:outage, supply.outage_limit(), settings),
-    dip: Limit(:dip, supply.low_limit(), settings),
-    swell: Limit(:swell, supply.high_limit(), settings),
+    outage: Limit(:outage, supply.outage_limit(), margin, settings.scale),
+    dip: Limit(:dip, supply.low_limit(), margin, settings.scale),
+    swell: Limit(:swell, supply.high_limit(), margin, settings.scale),
   }
 }
 

@@ -1,4 +1,5 @@
 import ./model
+import ./settings
 import ./angles { quarter_turn }
 import ./changes { Changes }
 import ./segment { BlockLog }
@@ -30,8 +31,10 @@ fn events_in(segments: [Decoded], supply: Supply = usual) -> List<Event> {
   readings.timeline.finish()
 }
 
-fn verdict(a: i16, b: i16, c: i16) -> Text {
-  found = events_in([segment_of(List.filled(8, [a, b, c]))])
+fn verdict(a: i16, b: i16, c: i16) -> Text { verdict_with(none, a, b, c) }
+
+fn verdict_with(margin: settings.VoltageError?, a: i16, b: i16, c: i16) -> Text {
+  found = events_in([segment_of(List.filled(8, [a, b, c]))], Supply { ..usual, margin })
   found
     .map(event => {
       wires = event.wires.map(is_in => if is_in { "x" } else { "." }).join("")
@@ -52,6 +55,29 @@ test verdict {
   0, 0, 24       => "outage xxx maybe"
   0, 21, 0       => "outage xxx maybe"
   20, -20, 20    => "outage xxx yes"
+}
+
+test verdict_with {
+  5, 212, 230, 248              => ""
+  5, 211, 212, 202              => "dip x.x maybe"
+  5, 230, 201, 230              => "dip .x. yes"
+  5, 248, 249, 258              => "swell .xx maybe"
+  5, 259, 230, 230              => "swell x.. yes"
+  5, 0, 0, 28                   => "dip xxx yes"
+  5, 0, 0, 27                   => "outage xxx maybe"
+  5, 0, 18, 0                   => "outage xxx maybe"
+  5, 17, 17, 17                 => "outage xxx yes"
+
+  // A margin isn't rounded to counts, either up or down.
+  5.000000000001, 212, 230, 248 => "dip x.. maybe, swell ..x maybe"
+  4.999999999999, 202, 212, 258 => "dip x.. yes, swell ..x yes"
+
+  // One that's under the error of 2 V gives way to it.
+  0, 208, 230, 252              => "dip x.. maybe, swell ..x maybe"
+  1.999999999999, 205, 209, 255 => "dip x.. maybe, swell ..x maybe"
+  0, 21, 21, 21                 => "outage xxx maybe"
+
+  9_000_000, 0, 230, -32_768    => "swell xxx maybe, outage xxx maybe"
 }
 
 test "an error that's larger than a limit makes nothing sure, and hides nothing" {

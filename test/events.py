@@ -42,6 +42,38 @@ start,lasted,kind,wires,worst,sure
 150.290,0.210,dip,B,35.7,yes
 """, listed
 
+listed = run("events village.3pw --volts 230 --hz 50 --margin 5")
+assert listed == """\
+Checked: 0:10:00.000, with a speed for 0:09:34.000
+Dip:     4, 0:00:14.321 in all, worst 19.2 V
+Swell:   none
+Outage:  1, 0:00:26.550 in all, worst 0.0 V
+Slow:    2, 0:00:14.000 in all, worst 17.4 Hz
+Fast:    none
+
+      Start       Lasted  Kind    Wires  Worst    Sure
+0:00:59.990  0:00:00.980  dip     ABC    169.5 V  yes
+0:02:30.290  0:00:00.470  dip     B      35.7 V   yes
+0:06:00.000  0:00:07.000  slow    -      17.5 Hz  -
+0:06:00.380  0:00:06.450  dip     ABC    19.6 V   yes
+0:06:06.730  0:00:26.550  outage  ABC    0.0 V    yes
+0:06:33.000  0:00:07.000  slow    -      17.4 Hz  -
+0:06:33.270  0:00:06.420  dip     ABC    19.2 V   yes
+""", listed
+
+# No outage is sure if the margin is as large as its limit.
+limits = "--low 100 --high 300 --margin 23"
+span = "--from 0:06:00.000 --to 0:06:40.000"
+listed = run(f"events village.3pw --volts 230 --hz 50 {limits} {span} --csv")
+assert listed == """\
+start,lasted,kind,wires,worst,sure
+360.000,7.000,slow,-,17.5,-
+362.650,3.080,dip,ABC,39.3,yes
+365.630,28.770,outage,ABC,0.0,maybe
+393.000,7.000,slow,-,17.4,-
+394.320,3.057,dip,ABC,40.4,yes
+""", listed
+
 
 def events_in(seconds, running_at):
     """Codes a made-up recording, and returns its events as rows."""
