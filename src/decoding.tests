@@ -3,6 +3,7 @@ import system { FakeDisk }
 import ./encoding
 import ./generator { Generator, Running }
 import ./segment { FrameCount }
+import ./settings { VoltageError }
 
 with Fs, Disk, FileInfo, FileControl = FakeDisk.new()
 
@@ -26,6 +27,9 @@ type Part { frames: u8, volts: Volts, wire_b: Volts?, hertz: Hertz, is_backward:
 type Hertz = Int where 0 <= it <= 28
 type Nominal = Int where 1 <= it <= 31
 type Error = Int where 0 <= it <= 30
+
+// A margin is drawn in quarters of a volt, which floats hold exactly.
+type Quarters = Int where 0 <= it <= 160
 
 fn record(parts: [Part]) -> List<i16> {
   var generator = Generator(rate), original = List<i16>()
@@ -93,7 +97,7 @@ fn Restored.windows(self, hz: Int) -> List<(Int, Int)> {
   windows
 }
 
-// Floats are exact enough here: an RMS that isn't a whole number of volts is well away from one.
+// Floats are exact enough here: an RMS that isn't a whole number of quarters is well off one.
 fn rms_of(recording: [i16], start: Int, end: Int) -> List<F64> {
   List.filled_by(3, wire => {
     var sum = 0
@@ -111,23 +115,23 @@ fn Row.swallow(edit self, other: Row) {
   for wire, is_in in other.wires { @wires[wire] = @wires[wire] or is_in }
 }
 
-fn Restored.rows(self, hz: Int, error: Int, first: Int, stop: Int) -> List<Row> {
+fn Restored.rows(self, hz: Int, margin: F64, first: Int, stop: Int) -> List<Row> {
   var rows = List<Row>()
   for (start, end) in @windows(hz).filter(window => first <= window.0 and window.1 <= stop) {
     figures = rms_of(@samples, start, end)
-    is_out = figures.all(rms => rms < F64(tenth + error))
-    wires = figures.map(rms => is_out or rms < F64(low + error))
+    is_out = figures.all(rms => rms < F64(tenth) + margin)
+    wires = figures.map(rms => is_out or rms < F64(low) + margin)
     if is_out {
-      is_sure = figures.all(rms => rms < F64(tenth - error))
+      is_sure = figures.all(rms => rms < F64(tenth) - margin)
       rows.push(Row { kind: "outage", start, end, figures, wires, is_sure })
     } else if wires.has(true) {
-      is_sure = figures.any(rms => rms < F64(low - error))
+      is_sure = figures.any(rms => rms < F64(low) - margin)
       rows.push(Row { kind: "dip", start, end, figures, wires, is_sure })
     }
 
-    over = figures.map(rms => rms > F64(high - error))
+    over = figures.map(rms => rms > F64(high) - margin)
     if over.has(true) {
-      is_sure = figures.any(rms => rms > F64(high + error))
+      is_sure = figures.any(rms => rms > F64(high) + margin)
       rows.push(Row { kind: "swell", start, end, figures, wires: over, is_sure })
     }
   }
@@ -197,15 +201,17 @@ fn Row.line(self) -> Text {
   "{start.to_fixed(3)},{lasted.to_fixed(3)},{@kind},{wires},{figure},{sure}\n"
 }
 
-fn found_in(span: Span, hz: Int) -> Findings {
+fn found_in(span: Span, hz: Int, quarters: Quarters?) -> Findings {
+  margin = quarters.map(count => VoltageError(supply.Figure(0.25) * count))
   var file = FileReader(io.reader("coded"))
-  find_events(edit file, span, Supply { volts: 230, hz: supply.Figure(hz) })
+  find_events(edit file, span, Supply { volts: 230, hz: supply.Figure(hz), margin })
 }
 
 test "the events match a plain model" (
   parts: [Part; 4],
   hz: Nominal,
   error: Error,
+  quarters: Quarters,
   from: u8,
   short_by: u8,
 ) {
@@ -218,11 +224,14 @@ test "the events match a plain model" (
       to: Elapsed { milliseconds: 8 * stop },
     }
 
-    found = found_in(span, hz)
-    lines = events_of(restored.rows(hz, error, first, stop)).map(event => event.line())
-    expect found.csv() == "start,lasted,kind,wires,worst,sure\n{lines.join("")}"
-    expect found.frames == stop - first
-    expect found.frames_with_a_speed == restored.seconds_with_a_speed(first, stop).size * rate
+    for given in [none, some(quarters)] {
+      found = found_in(span, hz, given)
+      margin = if given is none or quarters < 4 * error { F64(error) } else { F64(quarters) / 4.0 }
+      lines = events_of(restored.rows(hz, margin, first, stop)).map(event => event.line())
+      expect found.csv() == "start,lasted,kind,wires,worst,sure\n{lines.join("")}"
+      expect found.frames == stop - first
+      expect found.frames_with_a_speed == restored.seconds_with_a_speed(first, stop).size * rate
+    }
   }
 }
 
@@ -230,10 +239,11 @@ test "coding hides no harm, and a sure event really happened" (
   parts: [Part; 4],
   hz: Nominal,
   error: Error,
+  quarters: Quarters,
 ) {
   original = record(parts)
   windows = code(original, error, segment_frames: 150).windows(hz)
-  listed = found_in(Span {}, hz).events
+  listed = found_in(Span {}, hz, each(none, some(0), some(quarters))).events
   var confirmed = List.filled(listed.size, false)
   for (start, end) in windows {
     truth = rms_of(original, start, end)
@@ -255,4 +265,16 @@ test "coding hides no harm, and a sure event really happened" (
   }
 
   for i, event in listed { expect confirmed[i] or not event.is_sure }
+}
+
+test "the margin never changes a slow or fast event" (
+  parts: [Part; 4],
+  hz: Nominal,
+  error: Error,
+  quarters: Quarters,
+) {
+  _ = code(record(parts), error, segment_frames: 150)
+  (usual, found) = (found_in(Span {}, hz, none), found_in(Span {}, hz, quarters))
+  expect found.events.filter(event => event.kind is :slow | :fast)
+    == usual.events.filter(event => event.kind is :slow | :fast)
 }
