@@ -13,7 +13,8 @@ pub spec fn squares_on(wire: Int, recording: [i16], frames: Int) -> Int {
   squares_on(wire, recording, frames - 1) + sample * sample
 }
 
-// `one` and `other` are the original and the restored samples, in either order.
+// `one` and `other` are the original and the restored samples, in either order. `error` may be
+// more than the tolerance comes to, as a margin is.
 pub proof fn rms_moves_by_at_most_the_error(
   one: [i16],
   other: [i16],
@@ -22,21 +23,23 @@ pub proof fn rms_moves_by_at_most_the_error(
   tolerance: Int,
   step: Int,
   volts: Int,
+  error: Int,
 ) {
   require is_faithful(one, other, tolerance), one.size == frames * wire_count
-  require 0 <= wire < wire_count, frames > 0, tolerance >= 0, step > 0
+  require 0 <= wire < wire_count, frames > 0, tolerance >= 0, step > 0, error >= step * tolerance
 
   spec ours = squares_on(wire, one, frames)
   spec theirs = squares_on(wire, other, frames)
-  spec error = step * tolerance
   claim if is_under(ours, frames, step, volts) { is_under(theirs, frames, step, volts + error) }
   claim if is_over(theirs, frames, step, volts + error) { is_over(ours, frames, step, volts) }
 
   if volts > 0 {
-    sums_are_near(one, other, wire, frames, tolerance, step, volts)
+    sums_are_near(one, other, wire, frames, tolerance, step, volts, error)
     bound_carries_over(ours * (step * step), theirs * (step * step), frames, volts, error)
   } else if volts == 0 and ours == 0 {
     silence_stays_quiet(one, other, wire, frames, tolerance)
+    prove theirs * (step * step) <= (step * tolerance) * (step * tolerance) * frames
+    prove (step * tolerance) * (step * tolerance) <= error * error
   }
 }
 
@@ -49,16 +52,16 @@ proof fn sums_are_near(
   tolerance: Int,
   step: Int,
   volts: Int,
+  error: Int,
 ) {
   require is_faithful(one, other, tolerance), 0 <= frames * wire_count <= one.size
-  require 0 <= wire < wire_count, tolerance >= 0, step > 0, volts > 0
+  require 0 <= wire < wire_count, tolerance >= 0, step > 0, volts > 0, error >= step * tolerance
 
-  spec error = step * tolerance
   claim volts * (squares_on(wire, other, frames) * (step * step))
     <= (volts + error) * (squares_on(wire, one, frames) * (step * step) + frames * volts * error)
 
   if frames > 0 {
-    sums_are_near(one, other, wire, frames - 1, tolerance, step, volts)
+    sums_are_near(one, other, wire, frames - 1, tolerance, step, volts, error)
     at = (frames - 1) * wire_count + wire
     squares_are_near(step * one[at], step * other[at], volts, error)
   }

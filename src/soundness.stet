@@ -71,18 +71,25 @@ spec fn was_over(original: [i16], wire: Int, limit: Int, settings: Settings) -> 
   is_over(squares_on(wire, original, frames), frames, 100 * settings.scale.units, limit)
 }
 
-// Says that a meter has the supply's limits, and the file's error on the right side of each.
+// Says that a meter has the supply's limits, and the margin on the right side of each.
 spec fn Voltmeter.is_for(self, supply: Supply, settings: Settings) -> Bool {
-  @outage.is_at(:outage, supply.outage_limit(), 1, settings)
-    and @dip.is_at(:dip, supply.low_limit(), 1, settings)
-    and @swell.is_at(:swell, supply.high_limit(), -1, settings)
+  margin = margin_in_force(supply, settings)
+  @outage.is_at(:outage, supply.outage_limit(), margin, settings)
+    and @dip.is_at(:dip, supply.low_limit(), margin, settings)
+    and @swell.is_at(:swell, supply.high_limit(), -margin, settings)
+}
+
+// It's exactly the engineer's margin, or the file's error if there's none or it's under that.
+spec fn margin_in_force(supply: Supply, settings: Settings) -> Int {
+  error = 100 * settings.scale.units * settings.tolerance
+  given = supply.margin else return error
+  if 100 * given.units < error { error } else { 100 * given.units }
 }
 
 spec fn Limit.is_at(self, kind: Kind, volts: Int, inward: Int, settings: Settings) -> Bool {
-  margin = inward * (100 * settings.scale.units * settings.tolerance)
   @kind == kind
-    and (@maybe.scale == settings.scale and @maybe.volts == volts + margin)
-    and (@surely.scale == settings.scale and @surely.volts == volts - margin)
+    and (@maybe.scale == settings.scale and @maybe.volts == volts + inward)
+    and (@surely.scale == settings.scale and @surely.volts == volts - inward)
 }
 
 // If the original was out of its limits on a wire, the reading is an event on that wire.
@@ -111,6 +118,7 @@ pub proof fn coding_hides_no_harm(
   }
 
   (frames, step) = (reading.end - reading.start, 100 * settings.scale.units)
+  margin = margin_in_force(supply, settings)
   rms_moves_by_at_most_the_error(
     original,
     restored,
@@ -119,9 +127,10 @@ pub proof fn coding_hides_no_harm(
     settings.tolerance,
     step,
     supply.low_limit(),
+    margin,
   )
   rms_moves_by_at_most_the_error(
-    restored, original, wire, frames, settings.tolerance, step, meter.swell.maybe.volts,
+    restored, original, wire, frames, settings.tolerance, step, meter.swell.maybe.volts, margin,
   )
 }
 
@@ -190,11 +199,12 @@ proof fn sure_on_a_wire(
     was_over(original, wire, supply.high_limit(), settings)
   }
 
+  margin = margin_in_force(supply, settings)
   rms_moves_by_at_most_the_error(
-    restored, original, wire, frames, settings.tolerance, step, meter.outage.surely.volts,
+    restored, original, wire, frames, settings.tolerance, step, meter.outage.surely.volts, margin,
   )
   rms_moves_by_at_most_the_error(
-    restored, original, wire, frames, settings.tolerance, step, meter.dip.surely.volts,
+    restored, original, wire, frames, settings.tolerance, step, meter.dip.surely.volts, margin,
   )
   rms_moves_by_at_most_the_error(
     original,
@@ -204,5 +214,6 @@ proof fn sure_on_a_wire(
     settings.tolerance,
     step,
     supply.high_limit(),
+    margin,
   )
 }

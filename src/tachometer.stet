@@ -30,6 +30,14 @@ pub fn Tachometer.new(supply: Supply, rate: Rate, first: Size, end: Size) -> Tac
   Tachometer { rate, first, end, least, most, timeline: Timeline(rate) }
 }
 
+// The margin has no part in judging speeds.
+pub proof fn speeds_ignore_the_margin(supply: Supply, rate: Rate, first: Size, end: Size) {
+  claim identical(
+    Tachometer(supply, rate, first, end),
+    Tachometer(Supply { ..supply, margin: none }, rate, first, end),
+  )
+}
+
 fn angle_in_a_second(hertz: Fine, rounding: Round) -> i128 {
   hertz.mul_div(whole_turn, fine_per_whole, rounding) else panic("a limit is under 2^24 Hz")
 }
