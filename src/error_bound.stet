@@ -35,6 +35,8 @@ pub proof fn rms_moves_by_at_most_the_error(
 
   if volts > 0 {
     sums_are_near(one, other, wire, frames, tolerance, step, volts, error)
+
+    // That bound on the sums is one on the RMS, once both sides are divided by `volts`.
     bound_carries_over(ours * (step * step), theirs * (step * step), frames, volts, error)
   } else if volts == 0 and ours == 0 {
     silence_stays_quiet(one, other, wire, frames, tolerance)

@@ -71,6 +71,7 @@ simd fn sums_of_squares(samples: [i16]) -> [Int; wire_count] {
   }
 
   for frame in rows * 8..samples.size / wire_count {
+    // The lanes gave the sums over the whole rows, and this carries them on a frame at a time.
     invariant every wire in 0..wire_count { sums[wire] == squares_on(wire, samples, frame) }
 
     for wire in 0..wire_count { sums[wire] += square(samples[frame * wire_count + wire]) }
