@@ -93,6 +93,17 @@ A reading can be off by the file's error, so one that comes within that of a lim
 is "yes" if some reading passed the limit by more than the error, and otherwise "maybe". Worst is
 the restored figure. Equal isn't under or over.
 
+**Margin.** To judge every week alike, give `--margin VOLTS`. It takes the place of the file's error
+in all of those comparisons, and can also allow for the probes' own inaccuracy. With `--volts 230
+--margin 5`, a reading under 212 V is a dip, and one under 202 V is a sure dip. It's written like
+`--error`, may be zero, and is used exactly. It never changes a slow or fast event.
+
+**Choose a margin that's at least the largest error of the weeks that you compare.** A smaller one
+could miss a real dip, or say "yes" to one that never happened. So a file whose error is over the
+margin is still judged by its error, and a line on standard error says so:
+
+    threephase: --margin is under the file's error, so 2 V was used
+
 **Speed.** Each whole second that's tracked throughout has a speed, which is the wheel's mean Hz,
 ignoring direction. Other seconds are never slow or fast, so the first line says how much had one.
 
@@ -139,7 +150,8 @@ slow/weeks.sh runs three whole weeks. The format is described at the top of src/
 
 `events` takes about 8 seconds for that week at an error of 2, where `decode` takes 6 if its output
 is thrown away. Its work goes by the reading, so it takes 2.5 times as long as `decode` with 16
-samples in a cycle, and 4 times with 8. Its memory grows only with the number of events.
+samples in a cycle, and 4 times with 8. A margin so wide that most readings count takes half as long
+again. Its memory grows only with the number of events.
 
 ## Limits
 - Three wires at nearly one voltage make no wheel, so they're coded directly. That takes about 2.5 KB
@@ -164,7 +176,11 @@ samples in a cycle, and 4 times with 8. Its memory grows only with the number of
   marker. `events` lists nothing until then.
 - For one reading in `events`, given its restored samples' sums of squares: if the original was
   under the low limit or over the high one on a wire, the reading counts as an event on that wire.
-  If it's sure, the original really passed that kind's limit. The comparisons are exact.
+  If it's sure, the original really passed that kind's limit. That holds with any `--margin`, or
+  none. The comparisons are exact, and use just the margin that you gave, or the file's error if
+  that's larger or you gave none.
+- The limits that speeds are judged by don't depend on `--margin`. That the listed slow and fast
+  events don't is only tested.
 - Three other steps of `events`: squares are added up correctly within a segment, joining a reading
   to an event or a dip to an outage leaves all their samples covered, and a dip that's taken in
   never makes an outage sure. Putting these steps together is only tested.
@@ -191,7 +207,8 @@ stops if a segment would be too large for the decoder. Even pure noise takes an 
 - The list of events as a whole: the default limits, where readings start and end, carrying them
   across segments, speeds, which readings join, Worst and the layout. It's compared with a plain
   model on generated recordings. Those also test, against the original, that coding hides no harm
-  and that a "yes" really happened.
+  and that a "yes" really happened. Both are tried with and without a margin.
+- Reading `--margin` from the command line, and the line that says when it was too small.
 - That a damaged file is refused, by its checksums.
 - That the input is never written to, and that another file is only replaced as "Replacing files"
   says. A file that's piped in counts as another file.

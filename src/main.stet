@@ -60,7 +60,7 @@ data Events {
   high: Positive?,        // a swell is over this, or else over 110% of --volts
   slow: Positive?,        // a slow second is under this, or else under 95% of --hz
   fast: Positive?,        // a fast second is over this, or else over 105% of --hz
-  margin: VoltageError?,  // judge readings by this in place of the file's error, if it's larger
+  margin: VoltageError?,  // judge readings by this, or by the file's error if that's larger
   from: Elapsed?,         // start at this time, as in 26:01:30.5
   to: Elapsed?,           // stop just before this time
   csv: Bool,              // print only the events, in seconds and without units

@@ -13,7 +13,7 @@ def run(command):
 run("demo --out village.raw")
 run("encode village.raw village.3pw --rate 3200 --scale 0.02 --error 2")
 
-# These are README.md's examples.
+# The first two are README.md's examples.
 listed = run("events village.3pw --volts 230 --hz 50")
 assert listed == """\
 Checked: 0:10:00.000, with a speed for 0:09:34.000
