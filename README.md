@@ -165,30 +165,31 @@ again. Its memory grows only with the number of events.
 - Each sample's two bytes are read and written as the right number.
 - A recording is coded in segments of up to 262,144 samples on a wire. Whatever a segment's samples
   are, the decoder never refuses what the encoder made of them, and gives back exactly as many,
-  each within the error. This covers the model's changes, the corrections and the range coder, and
-  doesn't rest on the check below. src/format/ says what the bytes mean.
-- The bytes that are charged to a segment's blocks add up to what it takes in the file. Sharing
-  them out fairly and ranking the seconds is only tested.
-- Three steps of restoring a span: `--from` and `--to` turn into exactly the samples taken from the
-  one time until just before the other, no segment that has any of them is skipped, and each
-  segment is cut to just those. Putting these steps together, and writing CSV, is only tested.
-- `decode` and `events` only succeed once they've read to the end of that span, or to the file's end
-  marker. `events` lists nothing until then.
-- For one reading in `events`, given its restored samples' sums of squares: if the original was
-  under the low limit or over the high one on a wire, the reading counts as an event on that wire.
-  If it's sure, the original really passed that kind's limit. That holds with any `--margin`, or
-  none. The comparisons are exact, and use just the margin that you gave, or the file's error if
-  that's larger or you gave none.
-- The limits that speeds are judged by don't depend on `--margin`. That the listed slow and fast
-  events don't is only tested.
-- Three other steps of `events`: squares are added up correctly within a segment, joining a reading
-  to an event or a dip to an outage leaves all their samples covered, and a dip that's taken in
-  never makes an outage sure. Putting these steps together is only tested.
-- Files are only written by Stet's all-or-nothing saves. A run that exits with 0 has saved its
-  output, and a run never reports a failure once it has. Ctrl-C can still end it just afterward.
+  each within the error. This doesn't rest on the check below. src/format/ says what the bytes mean.
+- The bytes that are charged to a segment's blocks add up to what it takes in the file.
+- `--from` and `--to` turn into exactly the samples taken from the one time until just before the
+  other. No segment that has any of them is skipped, and a raw `decode` cuts each to just those.
+- `decode` and `events` only succeed once they've read to the end of that span, or of the file.
+  `events` lists nothing until then. Telling a file's proper end from a cut is only tested.
+- Coding hides no harm in any one reading of `events`. If the original was under the low limit or
+  over the high one on a wire, the reading counts as an event on that wire. If the reading is sure,
+  the original really passed that kind's limit. Both hold with any `--margin`, or none.
+- A reading is compared with its limits exactly. It's judged by your margin or the file's error,
+  whichever is larger.
+- The limits that speeds are judged by don't depend on `--margin`.
+- A reading's squared samples are added up correctly within a segment.
+- Joining a reading to an event, or a dip to an outage, leaves all their samples covered. A dip
+  that's joined to an outage never makes it sure.
+- An output file is only written by Stet's all-or-nothing saves. A run that exits with 0 has saved
+  it, and no failure is reported once the save has succeeded, though Ctrl-C can still end the run.
+  Output to `-`, /dev/stdout or a pipe isn't covered: a run that fails may have written part of it,
+  even if the shell sends it to a file.
 - Whatever a segment says its size is, under 17 MB of the coded file is asked for at once.
 
-These proofs are about code that runs to its end. They don't rule out a crash, such as an overflow
+Most of these are about one step, such as one segment or one reading. That the steps add up to a
+right recording, span or list is only tested.
+
+The proofs are also about code that runs to its end. They don't rule out a crash, such as an overflow
 in the tracker.
 
 **Checked on every run:** `encode` also decodes each segment before writing it. If a sample is
@@ -200,19 +201,23 @@ stops if a segment would be too large for the decoder. Even pure noise takes an 
 - That a recording is cut into segments and joined again in order, and that the file keeps the
   segments and your settings as they were. So the error and the count of samples are proved for
   each segment, and tested for a whole recording.
+- Writing CSV.
 - That leftover bytes are kept, so that a whole restored recording has the original's size.
 - Locking, following, losing the lock and finding it again, keeping it from one segment to the next
   even with wires dead, and how small the files are.
-- The list of moments, its Hz and volts, and that a run of direct coding takes one row at most.
-- The list of events as a whole: the default limits, where readings start and end, carrying them
-  across segments, speeds, which readings join, Worst and the layout. It's compared with a plain
-  model on generated recordings. Those also test, against the original, that coding hides no harm
-  and that a "yes" really happened. Both are tried with and without a margin.
-- Reading `--margin` from the command line, and the line that says when it was too small.
-- That a damaged file is refused, by its checksums.
+- The list of moments: each second's share of the bytes, their order, their Hz and volts, and that a
+  run of direct coding takes one row at most.
+- The list of events as a whole: turning your options into limits, where readings start and end,
+  carrying them across segments, speeds, which readings join, Worst and the layout. It's compared
+  with a plain model on generated recordings. Those also test, against the original, that the list
+  hides no harm and that a "yes" really happened. Both are tried with and without a margin.
+- Reading `--margin` from the command line, the line that says when it was too small, and that it
+  changes no slow or fast event.
+- That a file that's damaged or cut short is refused, by its checksums and its end marker.
 - That the input is never written to, and that another file is only replaced as "Replacing files"
   says. A file that's piped in counts as another file.
 - That Ctrl-C leaves no unfinished file behind.
 - That a kill, a power cut or a failing disk leaves either the old output or the whole new one. It
   can only be the new one if that came at the very end of the save. Any other failure, even in
-  printing the report, leaves the old one as it was.
+  printing the report, leaves the old one as it was. This needs a disk with a journal: on FAT or
+  exFAT, a power cut at the very end can lose both.
