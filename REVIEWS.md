@@ -84,3 +84,77 @@ These are documented or deliberate, but could hurt a user. Each was tried, excep
    week.3pw --force …` replaces the week with an empty coded file, and exits with 0.
 7. **On FAT or exFAT,** as on a logger's card, `stet doc io.save` says that a power cut during the
    rename can lose both the old output and the new.
+
+## 2027-01-08, again, at a13875c
+One more bug, which costs bytes and spoils the list of moments, at rates up to 2,560. No run lost
+data or crashed. The review above still stands, since the code hasn't changed.
+
+**Tried,** on the built program, where that review didn't look:
+- 6,000 start-ups, run-downs and runaways, and 1,600 loads that drag the speed down, for the cost of
+  the healthy running that follows. 8,000 short faults at a steady speed and rates of 1,024 to 8,000
+  left no late cost, and made no false sure swell.
+- Speeds in `events`: about 9,000 generators at a steady wrong speed from 17 to 110 Hz were all
+  listed, within 0.3 Hz. 5,000 at the right speed, with six faults each, were never slow or fast.
+- Real loggers and loads, at rates up to 96,000 and from 16.7 to 400 Hz: 10 and 12 bits, skewed
+  wires, clipping, delta and split-phase wiring, flicker and chopped waves.
+- A recording that grows while it's coded, pipes that stall for two minutes at either end, a limit on
+  file size, odd names and folders, one core against four, and odd numbers and times as options.
+- 150 CSV spans against the original, digit by digit, and 1,500 altered files with mended checksums.
+- A week with 302,400 dips. `events` listed them all in 6 seconds and 125 MB.
+
+### Bug 3: after a rough load slows the generator, healthy running costs 1 KB a second for minutes
+This makes 130 s of a 60 Hz generator with no noise. From 5 to 12 s a rectifier adds ripples, and
+the speed sags to 58 Hz and recovers. From 12 s on, it's three pure sine waves:
+
+    import struct, sys
+    from math import pi, sin
+    turns = 0
+    for i in range(260_000):
+        t = i / 2000
+        turns += (60 - 2 * max(0, min(t - 5, 1, 11 - t))) / 2000
+        for w in range(3):
+            a = 2 * pi * (turns - w / 3)
+            ripples = sum(0.25 / n * sin(n * a) for n in (5, 7, 11, 13, 17))
+            v = sin(a) + (ripples if 5 <= t < 12 else 0)
+            sys.stdout.buffer.write(struct.pack("<h", round(16263 * v)))
+
+Pipe it into `threephase encode - a.3pw --rate 2000 --scale 0.02 --error 2`.
+
+**Right:** about 2 KB, with 0:00:05 at the top of the list. Coded apart, the first 12 seconds take
+1,692 bytes and the other 118 take 147. Steady running costs almost nothing (SPEC.md, and rule 4 in
+NOTES.md), and README.md allows ripples to linger only "for a few seconds", at up to 15 KB. The same
+load with no sag takes 8,768 bytes, and nothing lingers.
+
+**Seen:** 123,805 bytes. All ten rows are seconds after the load has gone, from 0:00:12 to 0:01:45.
+`events` lists nothing either, rightly, so the engineer is never pointed at the load's start.
+
+           Time  Bytes  Hz    Volts  Imbalance  Recorded
+    0:01:20.896  1,096  60.0  230.0  0.0        corrections
+    0:00:20.992  1,091  60.0  230.0  0.0        corrections
+
+Unlike bug 1, it's common, and isn't kept to rates under 1,024. For each cell below, I ran 100 loads
+that chop 10 to 40% off part of each half cycle for a few seconds, and slow the generator by 3 to
+20%. It gives how many still cost over 100 bytes a second, 20 s after the load had gone:
+
+| Rate | 1,024 | 1,200 | 1,600 | 2,000 | 2,400 | 2,560 | 3,200 | 4,000 |
+|-|-|-|-|-|-|-|-|-|
+| 50 Hz | 66 | 10 | 13 | 23 | 5 | 0 | 0 | 0 |
+| 60 Hz | 56 | 12 | 49 | 57 | 21 | 57 | 0 | 0 |
+
+With no slowing, just one of those 1,600 did, at 50 Hz and a rate of 2,000.
+
+### More for the owner to decide
+Each follows the written rules, but could hurt a user. All were tried at a rate of 3,200, a scale of
+0.02 and an error of 2.
+
+8. **An outage can still fill the list of moments,** though README.md says that it takes one row.
+   Dip wire B to 120 V at 10.3 s, and leave only 3 V of noise from 30 to 150 s, but with a 10 V wave
+   under it, as from a generator that spins on without its field. That wave is tracked, so all ten
+   rows are the outage, and the dip isn't listed. `events` gives one dip and one outage.
+9. **A recording that's out of step blames the wrong wire, with no warning.** If a logger loses power
+   after one sample of a set, and then appends to the same file, `events` lists a later dip on B as a
+   sure dip on C. So it does for a WAV file, whose 44-byte header is taken for samples. The report
+   only says "Leftover: 2 bytes", as it does for a harmless cut at the end.
+10. **A steady chopped wave is costly,** since ripples stop at the 25th harmonic. A triac load
+    controller makes one. Ten unchanging minutes at 49.93 Hz, with the second half of each half
+    cycle 2% lower, take 94,133 bytes, against 482 without that. That's 95 MB a week.
