@@ -1,5 +1,6 @@
 // Steady running costs almost nothing, whatever its shape is and whatever came before it.
 import math { tau }
+import random { Rng }
 import ./moments { Ledger }
 import ./segment { BlockLog }
 import ./settings { Rate, Settings }
@@ -109,4 +110,113 @@ test "steady running is cheap with a dead wire and offset probes" {
     },
   )
   expect Costs(samples, 1_000).total() < 10_000
+}
+
+fn uniform(edit rng: Rng, low: F64, high: F64) -> F64 { low + (high - low) * rng.float() }
+
+// `share` is of the peak, and `lead` is in radians.
+type Ripple { order: F64, share: F64, lead: F64 }
+
+// `chop` is the share that's taken off the later part of each half cycle.
+type Wave {
+  peaks: [F64; 3] = [peak; 3],
+  offsets: [F64; 3] = [0.0; 3],
+  ripples: List<Ripple> = [],
+  chop: F64 = 0.0,
+  noise: F64 = 0.0,
+}
+
+fn Wave.voltage(self, wire: Size, angle: F64, edit rng: Rng) -> F64 {
+  rippled = angle.sin() + @ripples.sum(it => it.share * (it.order * angle + it.lead).sin())
+  kept = if (2.0 * angle).sin() < 0.0 { 1.0 - @chop } else { 1.0 }
+  @peaks[wire] * rippled * kept + @offsets[wire] + @noise * rng.normal()
+}
+
+fn Wave.add_ripples(edit self, orders: [Int], most: F64, edit rng: Rng) {
+  for order in orders {
+    share = uniform(edit rng, 0.0, most / F64(order))
+    @ripples.push(Ripple { order: F64(order), share, lead: uniform(edit rng, 0.0, tau) })
+  }
+}
+
+// A generator and its logger in steady running, with up to two dead wires. It has no ripple above
+// half the rate, since those aren't modeled.
+type Plant { rate: Rate, hertz: F64, wave: Wave }
+
+fn Plant.draw(edit rng: Rng) -> Plant {
+  rates = [200, 300, 500, 600, 800, 1_000, 1_024, 1_200, 1_600, 2_000, 2_400, 2_560, 3_200, 4_000]
+  rate = rates[rng.below(rates.size)]
+  hertz = [50.0, 60.0][rng.below(2)] + [0.0, 0.05, 0.5][rng.below(3)] * uniform(edit rng, -1.0, 1.0)
+  var wave = Wave { noise: [0.0, 10.0][rng.below(2)] }
+  for _ in 0..rng.below(3) { wave.peaks[rng.below(3)] = 0.0 }
+  for edit offset in wave.offsets { offset = uniform(edit rng, -700.0, 700.0) }
+  orders = [3, 5, 7].filter(order => F64(2 * order) * (hertz + 1.0) < F64(rate))
+  wave.add_ripples(orders, 0.15, edit rng)
+  Plant { rate, hertz, wave }
+}
+
+// It's over when the fourth second is. Meanwhile the speed falls by up to `sag` of itself.
+type Disturbance { start: F64, end: F64, sag: F64, wave: Wave }
+
+fn Disturbance.draw(usual: Wave, edit rng: Rng) -> Disturbance {
+  var wave = copy usual
+  if rng.chance(0.5) { wave.add_ripples([3, 5, 7, 11, 13, 17, 19], 1.0, edit rng) }
+  if rng.chance(0.5) { wave.chop = uniform(edit rng, 0.1, 0.4) }
+  if rng.chance(0.5) { wave.peaks[rng.below(3)] *= uniform(edit rng, 0.0, 2.0) }
+  if rng.chance(0.2) { wave.noise = uniform(edit rng, 0.0, 2_000.0) }
+  if rng.chance(0.5) {
+    for edit offset in wave.offsets { offset = uniform(edit rng, -3_000.0, 3_000.0) }
+  }
+
+  end = uniform(edit rng, 3.8, 4.0)
+  if rng.chance(0.3) {
+    return Disturbance { start: end - rng.float(), end, sag: 0.0, wave }
+  }
+
+  sag = [0.2, 0.2, 1.0, -0.5][rng.below(4)] * rng.float()
+  Disturbance { start: rng.float(), end, sag, wave }
+}
+
+// Compares what follows a disturbance, from five seconds on, with the same samples coded alone.
+fn expect_recovery(plant: Plant, trouble: Disturbance, edit rng: Rng) {
+  samples = record(
+    14,
+    plant.rate,
+    time => {
+      depth = min(time - trouble.start, trouble.end - time).clamp(0.0, 1.0)
+      plant.hertz * (1.0 - trouble.sag * depth)
+    },
+    (time, wire, angle) => {
+      wave = if trouble.start <= time < trouble.end { trouble.wave } else { plant.wave }
+      wave.voltage(wire, angle, edit rng)
+    },
+  )
+  later = Costs(samples, plant.rate).from(9)
+  alone = Costs(samples[3 * 4 * plant.rate..], plant.rate).from(5)
+  expect later.all(bytes => bytes <= 100)
+  expect later.sum() <= alone.sum() + 15 * later.size
+}
+
+test "after any disturbance, steady running costs about what it would alone" (seed: u32) {
+  var rng = random.new(seed)
+  for _ in 0..4 {
+    plant = Plant.draw(edit rng)
+    trouble = Disturbance.draw(plant.wave, edit rng)
+    expect_recovery(plant, trouble, edit rng)
+  }
+}
+
+// 15 bytes a second is 9 KB in ten minutes.
+test "any steady running costs almost nothing once it's locked onto" (seed: u32) {
+  var rng = random.new(seed)
+  for _ in 0..4 {
+    plant = Plant.draw(edit rng)
+    samples = record(
+      6,
+      plant.rate,
+      _ => plant.hertz,
+      (_, wire, angle) => plant.wave.voltage(wire, angle, edit rng),
+    )
+    expect Costs(samples, plant.rate).from(1).sum() <= 5 * 15
+  }
 }
