@@ -4,15 +4,17 @@
 // off.
 import ./angles { Angle, cosine, cosine_bits, direction, nearest_spoke, sine }
 import ./changes { Changes, TermChange }
-import ./samples { wire_count }
+import ./samples { is_within, wire_count }
 import ./settings { Tolerance }
-import ./shape { Axis, Order, Sequence, Shape, Term, max_order, size_term }
+import ./shape { Axis, Order, Sequence, Shape, Term, all_terms, max_order, size_term }
 import ./wheel { Motion, Steer, Wheel }
 
 const max_rounds = 10
 
-// A measurement has to be this many times its standard error before it's believed.
-const confidence = 4
+// A measurement has to be this many times its standard error before it's believed. A refit can
+// afford to believe more, since it's thrown away unless it beats the usual fit.
+const usual_confidence = 4
+const refit_confidence = 2
 
 // `energy` is the sum of the squares of the misses. `noise` is the energy that was left when every
 // term was last tried in vain, so it's the part that no change can be expected to remove.
@@ -23,8 +25,9 @@ pub type Fit {
   shape: Shape,
   predicted: List<i16>,
   misses: [List<i32>; wire_count],
-  energy: Int,
+  pub readonly energy: Int,
   pub readonly noise: Int,
+  confidence: Int = usual_confidence,
   steered: Steer = Steer {},
   terms: List<TermChange> = [],
 }
@@ -78,6 +81,37 @@ pub fn Fit.settle(edit self, coasted: Size) {
   @noise = if @terms.is_empty() { @energy } else { min(@noise, @energy) }
 }
 
+// `settle` takes the misses for noise unless some term stands out from them. None does if many are
+// wrong at once, so a fit that still needs corrections may be stuck. So may one with ripples that
+// were found at a lower speed and are now aliased, since `settle` leaves those as they are.
+pub fn Fit.may_be_stuck(self) -> Bool {
+  not is_within(@predicted, @block, @tolerance) or @has_aliased_terms()
+}
+
+// Keeps only the wheel and its size, and finds the rest of the shape again.
+pub fn Fit.refit(edit self) {
+  for term in all_terms {
+    value = @shape.value(term)
+    if value != 0 and term != size_term { @change_term(TermChange { term, amount: i32(-value) }) }
+  }
+
+  (@noise, @confidence) = (0, refit_confidence)
+  @redraw()
+
+  // Offsets and imbalance come back first, or they'd be taken for a slip of the wheel.
+  _ = @reshape(0, 1)
+  @settle(coasted: 0)
+  @terms.retain(change => change.amount != 0)
+}
+
+// Fitting terms to pure noise would seldom take away half of its energy. But an aliased ripple that
+// has ended can be hidden by a slower one, which then has to change in every block to keep up. So
+// aliased terms are only kept if they do some good.
+pub fn Fit.beats(self, other: Fit) -> Bool {
+  2 * @energy < other.energy
+    or (other.has_aliased_terms() and @energy <= other.energy + @leeway(other.energy))
+}
+
 fn Fit.frames(self) -> Size { @block.size / wire_count }
 fn Fit.size(self) -> Int { @shape.value(size_term) }
 fn Fit.wheel_energy(self) -> Int { max(@size(), 0).pow(2) * @block.size / 2 }
@@ -85,17 +119,18 @@ fn Fit.wheel_energy(self) -> Int { max(@size(), 0).pow(2) * @block.size / 2 }
 // An error of this many counts isn't worth a change.
 fn Fit.slack(self) -> Int { @tolerance / 16 }
 
+// An energy that's within this much of another is as good as the same.
+fn Fit.leeway(self, energy: Int) -> Int { energy / 6 + 2 * @slack().pow(2) * @block.size }
+
 // Energy far below the noise means that a disturbance has passed, so the shape is fitted again.
-fn Fit.is_down_to_noise(self) -> Bool {
-  (@energy - @noise).abs() <= @noise / 6 + 2 * @slack().pow(2) * @block.size
-}
+fn Fit.is_down_to_noise(self) -> Bool { (@energy - @noise).abs() <= @leeway(@noise) }
 
 // How far off a term's measurement is likely to be, in sixteenths of a count, if this energy is
 // noise.
 fn Fit.standard_error(self, energy: Int) -> Int { (2 * 256 * energy).isqrt() / @block.size }
 
 // A measurement of no more than this many counts is ignored.
-fn Fit.threshold(self) -> Int { max(@slack(), confidence * @standard_error(@energy) / 16) }
+fn Fit.threshold(self) -> Int { max(@slack(), @confidence * @standard_error(@energy) / 16) }
 
 // Returns the slip that moves a voltage by this many sixteenths of a count. The size must be
 // positive.
@@ -166,6 +201,10 @@ fn Fit.reshape(edit self, lowest: Order, highest: Order) -> Bool {
 // A ripple that makes half a turn or more between two frames looks like a slower one.
 fn Fit.is_aliased(self, order: Order) -> Bool {
   order * (@wheel.motion.speed >> 32).abs() >= 1 << 31
+}
+
+fn Fit.has_aliased_terms(self) -> Bool {
+  all_terms.any(term => @shape.value(term) != 0 and @is_aliased(term.order))
 }
 
 fn Fit.wrong_terms(self, order: Order) -> List<TermChange> {

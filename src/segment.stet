@@ -121,7 +121,8 @@ fn write_blocks(samples: [i16], settings: Settings) -> Segment {
 
   block_bits = block_bits_for(settings.rate)
   frame_count = samples.size / wire_count
-  var encoder = Encoder(), model = Model(), tracker = Tracker(settings.tolerance, block_bits)
+  var encoder = Encoder(), model = Model()
+  var tracker = Tracker(settings.tolerance, settings.rate, block_bits)
   var change_coder = ChangeCoder(), correction_coder = CorrectionCoder(settings.tolerance)
   var predicted = List.filled(wire_count << block_bits, i16(0)), frame = 0
   spec at_first = Known { model, change_coder, correction_coder }

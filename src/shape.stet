@@ -42,6 +42,9 @@ pub fn Term.at(index: Int) -> Term? {
   }
 }
 
+pub const all_terms: List<Term> =
+  List.filled_by(term_count, index => Term.at(index) else panic("that's a term's index"))
+
 // On a wire, a term's wave is cos(order * angle + lead).
 pub fn Term.lead(self, wire: Size) -> Spoke { (wire * @sequence.lead + @axis.lead) % spoke_count }
 

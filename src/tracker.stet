@@ -5,7 +5,7 @@ import ./changes { Changes, Levels }
 import ./fit { Fit }
 import ./model { Model }
 import ./samples { wire_count }
-import ./settings { Tolerance }
+import ./settings { Rate, Tolerance }
 import ./shape { Shape, size_term }
 import ./turns
 import ./wheel { BlockBits, Precision, Steer, Wheel }
@@ -15,16 +15,24 @@ import ./wheel { BlockBits, Precision, Steer, Wheel }
 const fewest_quarters = 4
 const most_quarters = 256
 
-// `steered_at` is the frame of the last steer, and `noise` is what the last fit couldn't explain.
+// Refitting is slow, so it's done at most once a second. Misses that are about as small as any so
+// far are probably the logger's noise, so they wait this many seconds.
+const seconds_between_quiet_refits = 3
+
+// `steered_at` is the frame of the last steer, and `refitted_at` that of the last refit. `noise` is
+// what the last fit couldn't explain, and `least_energy` is the least that any fit has left.
 pub type Tracker {
   tolerance: Tolerance,
+  rate: Rate,
   block_bits: BlockBits,
   steered_at: Size = 0,
+  refitted_at: Size? = none,
   noise: Int = 0,
+  least_energy: Int = Int.max_value(),
 }
 
-pub fn Tracker.new(tolerance: Tolerance, block_bits: BlockBits) -> Tracker {
-  Tracker { tolerance, block_bits }
+pub fn Tracker.new(tolerance: Tolerance, rate: Rate, block_bits: BlockBits) -> Tracker {
+  Tracker { tolerance, rate, block_bits }
 }
 
 // A wheel this small can stay within the tolerance of voltages that turn at another speed, or not
@@ -95,14 +103,32 @@ fn Tracker.lock_at(
   Changes { switch: :to_wheel(precision), steer: spin_up.plus(changes.steer), terms: changes.terms }
 }
 
-fn Tracker.accept(edit self, fit: Fit, frame: Size) -> Changes? {
-  quarters = fit.wheel.motion.speed / (quarter_turn >> @block_bits)
-  if not fit.holds() or not can_track(quarters) { return none }
+fn Tracker.accept(edit self, take fit: Fit, frame: Size) -> Changes? {
+  if not @is_tracking(fit) { return none }
+
+  // A fit starts from the last one, so without this a bad one could last for the whole segment.
+  if @is_refit_due(fit, frame) and fit.may_be_stuck() {
+    @refitted_at = frame
+    var fresh = copy fit
+    fresh.refit()
+    if @is_tracking(fresh) and fresh.beats(fit) { fit = fresh }
+  }
 
   changes = fit.changes()
   if changes.has_steer() { @steered_at = frame }
   @noise = fit.noise
+  @least_energy = min(@least_energy, fit.energy)
   changes
+}
+
+fn Tracker.is_tracking(self, fit: Fit) -> Bool {
+  fit.holds() and can_track(fit.wheel.motion.speed / (quarter_turn >> @block_bits))
+}
+
+fn Tracker.is_refit_due(self, fit: Fit, frame: Size) -> Bool {
+  last = @refitted_at else return true
+  seconds = if fit.energy / 2 > @least_energy { 1 } else { seconds_between_quiet_refits }
+  frame - last >= seconds * @rate
 }
 
 fn can_track(quarters: Int) -> Bool { fewest_quarters <= quarters.abs() <= most_quarters }
