@@ -220,3 +220,17 @@ test "any steady running costs almost nothing once it's locked onto" (seed: u32)
     expect Costs(samples, plant.rate).from(1).sum() <= 5 * 15
   }
 }
+
+// This leaves each of many terms a few counts off. That's too little to be worth a change, but with
+// 0.5 V of noise it adds up to many more corrections.
+test "the remains of a fault's ripples don't add to the cost of noise" {
+  var rng = random.new(each(0..8))
+  usual = Wave { peaks: [0.0, peak, peak], noise: 25.0 }
+  var faulty = copy usual
+  faulty.add_ripples(List.filled_by(24, i => i + 2), 0.3, edit rng)
+  expect_recovery(
+    Plant { rate: 8_000, hertz: 50.0, wave: usual },
+    Disturbance { start: 3.6, end: 3.9, sag: 0.0, wave: faulty },
+    edit rng,
+  )
+}
