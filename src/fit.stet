@@ -11,10 +11,13 @@ import ./wheel { Motion, Steer, Wheel }
 
 const max_rounds = 10
 
-// A measurement has to be this many times its standard error before it's believed. A refit can
-// afford to believe more, since it's thrown away unless it beats the usual fit.
-const usual_confidence = 4
-const refit_confidence = 2
+// A measurement is ignored unless it's over `confidence` times its standard error, and over the
+// tolerance divided by `fineness`. A refit can afford to heed more, since it's thrown away unless
+// it beats the usual fit.
+table Care | confidence: Int | fineness: Int {
+  usual    | 4               | 16
+  refit    | 2               | 32
+}
 
 // `energy` is the sum of the squares of the misses. `noise` is the energy that was left when every
 // term was last tried in vain, so it's the part that no change can be expected to remove.
@@ -27,7 +30,7 @@ pub type Fit {
   misses: [List<i32>; wire_count],
   pub readonly energy: Int,
   pub readonly noise: Int,
-  confidence: Int = usual_confidence,
+  care: Care = :usual,
   steered: Steer = Steer {},
   terms: List<TermChange> = [],
 }
@@ -95,7 +98,7 @@ pub fn Fit.refit(edit self) {
     if value != 0 and term != size_term { @change_term(TermChange { term, amount: i32(-value) }) }
   }
 
-  (@noise, @confidence) = (0, refit_confidence)
+  (@noise, @care) = (0, :refit)
   @redraw()
 
   // Offsets and imbalance come back first, or they'd be taken for a slip of the wheel.
@@ -104,20 +107,25 @@ pub fn Fit.refit(edit self) {
   @terms.retain(change => change.amount != 0)
 }
 
-// Fitting terms to pure noise would seldom take away half of its energy. But an aliased ripple that
-// has ended can be hidden by a slower one, which then has to change in every block to keep up. So
-// aliased terms are only kept if they do some good.
 pub fn Fit.beats(self, other: Fit) -> Bool {
-  2 * @energy < other.energy
-    or (other.has_aliased_terms() and @energy <= other.energy + @leeway(other.energy))
+  // Fitting terms to pure noise would seldom take away half of its energy.
+  if 2 * @energy < other.energy { return true }
+
+  // A fault can leave many terms that are each too small to change, but add up.
+  if @energy < other.energy and 3 * @terms_in_use() < other.terms_in_use() { return true }
+
+  // An aliased ripple that has ended can be hidden by a slower one, which then has to change in
+  // every block to keep up. So aliased terms are only kept if they do some good.
+  other.has_aliased_terms() and @energy <= other.energy + @leeway(other.energy)
 }
 
+fn Fit.terms_in_use(self) -> Int { all_terms.count(term => @shape.value(term) != 0) }
 fn Fit.frames(self) -> Size { @block.size / wire_count }
 fn Fit.size(self) -> Int { @shape.value(size_term) }
 fn Fit.wheel_energy(self) -> Int { max(@size(), 0).pow(2) * @block.size / 2 }
 
 // An error of this many counts isn't worth a change.
-fn Fit.slack(self) -> Int { @tolerance / 16 }
+fn Fit.slack(self) -> Int { @tolerance / @care.fineness }
 
 // An energy that's within this much of another is as good as the same.
 fn Fit.leeway(self, energy: Int) -> Int { energy / 6 + 2 * @slack().pow(2) * @block.size }
@@ -130,7 +138,9 @@ fn Fit.is_down_to_noise(self) -> Bool { (@energy - @noise).abs() <= @leeway(@noi
 fn Fit.standard_error(self, energy: Int) -> Int { (2 * 256 * energy).isqrt() / @block.size }
 
 // A measurement of no more than this many counts is ignored.
-fn Fit.threshold(self) -> Int { max(@slack(), @confidence * @standard_error(@energy) / 16) }
+fn Fit.threshold(self) -> Int {
+  max(@slack(), @care.confidence * @standard_error(@energy) / 16)
+}
 
 // Returns the slip that moves a voltage by this many sixteenths of a count. The size must be
 // positive.
