@@ -301,6 +301,24 @@ fn save_older_coded_file() -> List<u8> {
   contents("coded")
 }
 
+const is_empty = "the recording is empty"
+
+test "a feeder that fails doesn't wipe out the week" with scenarios {
+  options = "--rate 2 --scale 1 --error 0 --top 0"
+  with_recording(0, () => {
+    write_file("week.raw", "RIFFAABBWAVX")
+    expect run_command("encode week.raw week.3pw {options}").stdout == """
+      Length:   0:00:01.000, 2 samples on each wire
+      Size:     65 bytes, from 12
+      Error:    at most 0 V
+      Tracking: lost 0 times, 0:00:01.000 coded directly
+
+      """
+    expect run_command("encode - week.3pw --force {options}", input: "") == refusal(is_empty)
+    expect run_command("decode week.3pw -") == CommandResult { stdout: "RIFFAABBWAVX" }
+  })
+}
+
 test "whatever fails, the output is the old file or the whole new one" with scenarios {
   with_recording(10, () => {
     _ = save_older_coded_file()
