@@ -319,6 +319,47 @@ test "a feeder that fails doesn't wipe out the week" with scenarios {
   })
 }
 
+// A pipe pauses after some of the recording's bytes.
+type Feed = file | pipe(first: u8)
+type Older = missing | empty | coded
+
+// Encodes a recording. It has to come back whole, or else be refused and change nothing.
+fn expect_kept_or_refused(raw: [u8], feed: Feed, older: Older, refused: Str?) {
+  with_recording(1, () => {
+    if older == :empty { write_file("coded", "") }
+    if older == :coded { expect run_command(encode_it).exit_code == 0 }
+    before = read_file_bytes("coded")
+
+    write_file("raw", raw)
+    input = if feed == :file { "raw" } else { "-" }
+    process = start_command("encode {input} coded --force --rate 2 --scale 1 --error 0")
+    if feed is :pipe(first) {
+      pause = min(first % 16, raw.size)
+      process.type_bytes(raw[..pause])
+      if process.wait_for_exit(1s) is none {
+        process.type_bytes(raw[pause..])
+        process.close_input()
+      }
+    }
+
+    exit_code = process.wait_for_exit(10s)
+    if refused is some(message) {
+      expect (exit_code, process.stdout(), process.stderr()) == (1, "", refusal(message).stderr)
+      expect read_file_bytes("coded") == before
+    } else {
+      expect exit_code == 0
+      expect run_command("decode coded restored") == CommandResult {}
+      expect contents("restored") == raw
+    }
+  })
+}
+
+test "a recording is refused only if it has no bytes, and then nothing changes" with scenarios {
+  raw = "AABBCCDDEEFFG".bytes[..each(0, 1, 5, 6, 13)]
+  refused: Str? = if raw.is_empty() { is_empty } else { none }
+  expect_kept_or_refused(raw, each(Feed.file, :pipe(0), :pipe(3)), each(Older.all), refused)
+}
+
 test "whatever fails, the output is the old file or the whole new one" with scenarios {
   with_recording(10, () => {
     _ = save_older_coded_file()
