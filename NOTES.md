@@ -24,6 +24,7 @@
 11. An event marked "yes" really passed its limit in the original.
 12. Without `--margin`, readings are judged by the file's error.
 13. The margin never changes a slow or fast event.
+14. A refused recording leaves the output as it was.
 
 ## Other rules
 - The error is rounded down to a whole number of counts, and the report gives the one that was used.
@@ -32,13 +33,15 @@
   missed.
 - A run is refused if an output is the input, even by a link, `<` or `>>`, but not by a pipe.
 - The messages for the same file and for a missing `--force` come before one about the kind of file.
+  All of those come before one about what the recording holds.
 - A name such as /dev/stdout that leads to an ordinary file is looked at like that file, so the last
   look sees what the run has written to it. An output of `-` is never looked into.
 - `encode` prints its report just before it puts the coded file in place, and saves nothing if the
   report can't be printed. So only the exit code says that the file was saved.
 - Ctrl-C, SIGTERM and SIGHUP remove the unfinished output. A kill or a power cut leaves it beside
   the output under a hidden name, until that output is next saved.
-- A recording of any size is accepted, even an empty one.
+- `encode` accepts a recording of any size from one byte up. A coded file with no samples, as earlier
+  builds made, is still read.
 - A bad command line exits with 2, and any other refusal with 1.
 - The message about a damaged file gives a time, and `decode --to` that time still works. Nothing
   after the damage can be restored. A pipe may already have had some of the good part.

@@ -46,6 +46,11 @@ The engineer only needs village.3pw to get the same list, the whole recording or
 
 Write `-` to read from a pipe, or to restore into one.
 
+`encode` refuses a recording of no bytes, such as a pipe from a command that failed to start. It
+exits with 1 and saves nothing, even with `--force`. But **a feeder that dies later looks like a
+recording that ended,** so what came is coded, and `--force` replaces the output with it. Check the
+feeder's exit code or the report's Length before you let go of an older file.
+
 A logger that loses power can stop partway through a set of three samples. The one to five bytes
 after the last whole set are kept exactly, and the coded file grows by just that many. The report
 then has a line such as "Leftover: 5 bytes". Its Length counts whole sets, and its Size every byte.

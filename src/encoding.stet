@@ -11,6 +11,14 @@ import ./settings { Rate, Settings }
 // Coded segments are written out this many at a time.
 const batch_size = 64
 
+// What was given can't be a logger's recording. A feeder that fails to start sends no bytes.
+pub type BadRecording = empty
+
+// Looks at the recording's first bytes, and leaves them to be read.
+pub fn check_start(edit input: io.Reader) {
+  if input.fill(1) == 0 { fail BadRecording.empty }
+}
+
 // Passes the coded file to `write`, a part at a time.
 pub fn encode(
   take input: io.Reader,

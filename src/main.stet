@@ -8,7 +8,7 @@ import ./cycles { TooFewSamples }
 import ./decoding { Format, PastTheEnd, Span }
 import ./demo
 import ./elapsed { Elapsed }
-import ./encoding
+import ./encoding { BadRecording }
 import ./file_format { BadFile, Damage, FileReader }
 import ./settings { Rate, Scale, Settings, VoltageError, tolerance_for }
 import ./supply { Positive, Supply }
@@ -153,6 +153,7 @@ fn run_and_report(command: Command) -> u8 {
     message = match failure {
       io.Error(e) => "{e}"
       BadFile(bad) => describe(bad)
+      BadRecording(:empty) => "the recording is empty"
       BadOutput(:is_the_input) => "the output is the same file as the input"
       BadOutput(:exists) => "the output already exists; use --force to replace it"
       BadOutput(:holds(:coded)) => "the output is a coded file, so it won't be replaced"
@@ -189,6 +190,10 @@ fn run(command: Command) {
 }
 
 fn encode(options: Encode) {
+  // A recording that's refused prints no report, and replaces nothing.
+  claim before io.write_stdout(_) { encoding.check_start returned _ }
+  claim if succeeds { encoding.check_start returned _ }
+
   tolerance = tolerance_for(options.error, options.scale)
   settings = Settings { rate: options.rate, scale: options.scale, tolerance }
   check_output(options.input.path(), options.output.path(), options.force)
@@ -196,7 +201,8 @@ fn encode(options: Encode) {
   check_kind(options.output.path(), :coded)
 
   io.save_with(options.output.path(), write => {
-    input = io.reader_or_stdin(options.input.path())
+    var input = io.reader_or_stdin(options.input.path())
+    encoding.check_start(edit input)
     report = encoding.encode(input, settings, options.top, write)
 
     // Printing can fail, so it has to come before the new file takes the old one's place.

@@ -30,7 +30,7 @@ fn refusal(message: Str) -> CommandResult {
 }
 
 test "every sample comes back, within the chosen voltage error" with scenarios {
-  frames = each(0, 1, 200)
+  frames = each(1, 200)
   with_recording(frames, () => {
     expect run_command(encode_it).exit_code == 0
     expect run_command("decode coded restored") == CommandResult {}
@@ -297,7 +297,7 @@ test "a file that can't be read isn't replaced" with scenarios {
 }
 
 fn save_older_coded_file() -> List<u8> {
-  expect run_command("encode - coded --rate 1 --scale 1 --error 0").exit_code == 0
+  expect run_command("encode - coded --rate 1 --scale 1 --error 0", input: "old").exit_code == 0
   contents("coded")
 }
 
@@ -360,6 +360,19 @@ test "a recording is refused only if it has no bytes, and then nothing changes" 
   expect_kept_or_refused(raw, each(Feed.file, :pipe(0), :pipe(3)), each(Older.all), refused)
 }
 
+test "a refusal about the output comes before one about the recording" with scenarios {
+  options = "--rate 2 --scale 1 --error 0"
+  with_recording(0, () => {
+    write_file("notes", "not coded")
+    expect run_command("encode raw raw {options} --force")
+      == refusal("the output is the same file as the input")
+    expect run_command("encode raw notes {options}")
+      == refusal("the output already exists; use --force to replace it")
+    expect run_command("encode raw notes {options} --force") == refusal(keeps_other)
+    expect run_command("encode raw nowhere/coded {options}").stderr.contains("no such file")
+  })
+}
+
 test "whatever fails, the output is the old file or the whole new one" with scenarios {
   with_recording(10, () => {
     _ = save_older_coded_file()
@@ -413,6 +426,20 @@ test "a file of version 1 still restores to the same samples" with scenarios {
     write_file("coded", codec.from_base64(lines.join("")) else panic("that's base64"))
     expect run_command("decode coded restored") == CommandResult {}
     expect crc.crc32(0, contents("restored")) == 0x82d2d2dd
+  })
+}
+
+// Earlier builds coded a recording of no bytes, here at a rate of 800.
+fn empty_coded_file() -> List<u8> {
+  codec.from_base64("M1BXASADAAAAyBeoBAAAADIAbedePwAAAAAAAAAASrQ+/Q==") else panic("that's base64")
+}
+
+test "an empty coded file still restores" with scenarios {
+  with_recording(0, () => {
+    write_file("coded", empty_coded_file())
+    expect run_command("decode coded restored") == CommandResult {}
+    expect contents("restored").is_empty()
+    expect run_command("moments coded").stdout.starts_with("Length:   0:00:00.000, 0 samples")
   })
 }
 
@@ -493,7 +520,12 @@ test "a span has the events of the readings that are wholly in it" with scenario
 test "a recording that's empty, or shorter than a cycle, has no events" with scenarios {
   (frames, length) = each((0, "0:00:00.000"), (15, "0:00:00.018"))
   with_recording(frames, () => {
-    expect run_command(encode_it).exit_code == 0
+    if frames == 0 {
+      write_file("coded", empty_coded_file())
+    } else {
+      expect run_command(encode_it).exit_code == 0
+    }
+
     listed = run_command("events coded --volts 9000000 --hz {each("50", "0.000000000001")}")
     expect listed.stdout.starts_with("Checked: {length}, with a speed for 0:00:00.000\n")
     expect listed.stdout.count("none") == 5

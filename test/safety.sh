@@ -7,7 +7,7 @@ mkdir files
 cd files
 "$PROGRAM" demo --out raw --minutes 1
 "$PROGRAM" encode - coded $options < raw > /dev/null
-"$PROGRAM" encode - old $options < /dev/null > /dev/null
+echo old | "$PROGRAM" encode - old $options > /dev/null
 ln raw hard_link
 ln -s raw soft_link
 cp -R . ../before
@@ -40,6 +40,10 @@ kept="a coded file, so it won't be replaced"
 cat raw | refused "the output isn't $kept" encode - raw $options
 cat raw | refused "the output isn't $kept" encode - soft_link $options
 cat coded | refused "the output is $kept" decode - coded --force --to 1
+
+empty="the recording is empty"
+cat misspelled 2> /dev/null | refused "$empty" encode - coded $options
+refused "$empty" encode - new $options < /dev/null
 
 # Outputs that aren't ordinary files are written to without being read.
 "$PROGRAM" encode raw /dev/null $options > /dev/null
