@@ -319,6 +319,22 @@ test "a feeder that fails doesn't wipe out the week" with scenarios {
   })
 }
 
+const is_wav = "the recording is a WAV file, but raw samples are needed"
+
+test "a WAV file's header isn't taken for samples" with scenarios {
+  rest = "sizeWAVEfmt 0123456789abcdefghijdatasizeAABBCCDDEEFF"
+  options = "--rate 2 --scale 1 --error 0 --top 0"
+  with_recording(0, () => {
+    older = save_older_coded_file()
+    expect run_command("encode - coded --force {options}", input: "RIFF{rest}") == refusal(is_wav)
+    expect contents("coded") == older
+
+    write_file("long.wav", "RF64{rest}")
+    expect run_command("encode long.wav new.3pw {options}") == refusal(is_wav)
+    expect read_file_bytes("new.3pw") is none
+  })
+}
+
 // A pipe pauses after some of the recording's bytes.
 type Feed = file | pipe(first: u8)
 type Older = missing | empty | coded
