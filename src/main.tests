@@ -376,9 +376,37 @@ test "a recording is refused only if it has no bytes, and then nothing changes" 
   expect_kept_or_refused(raw, each(Feed.file, :pipe(0), :pipe(3)), each(Older.all), refused)
 }
 
+// Spoils a WAV file's first twelve bytes, unless it only changes the size that's among them.
+type Alteration = nothing | cut(size: u8) | flipped(at: u8, bit: u8) | shifted(by: u8)
+
+test "a WAV file is refused, and all that's nearly one is kept" (
+  is_long: Bool,
+  size: [u8; 4],
+  rest: List<u8>,
+  alteration: Alteration,
+  feed: Feed,
+  older: Older,
+) with scenarios {
+  var raw = concat([if is_long { "RF64" } else { "RIFF" }, size, "WAVE", rest])
+  var refused: Str? = none
+  match alteration {
+    :nothing => refused = is_wav
+    :cut(kept) => raw.truncate(1 + kept % 11)
+    :shifted(by) => raw.insert(0, by % 64)
+    :flipped(at, bit) => {
+      raw[at % 12] ^= u8(1) << (bit % 8)
+      if 4 <= at % 12 < 8 { refused = is_wav }
+    }
+  }
+
+  expect_kept_or_refused(raw, feed, older, refused)
+}
+
 test "a refusal about the output comes before one about the recording" with scenarios {
   options = "--rate 2 --scale 1 --error 0"
+  raw = each("", "RIFFsizeWAVE")
   with_recording(0, () => {
+    write_file("raw", raw)
     write_file("notes", "not coded")
     expect run_command("encode raw raw {options} --force")
       == refusal("the output is the same file as the input")
