@@ -51,6 +51,11 @@ exits with 1 and saves nothing, even with `--force`. But **a feeder that dies la
 recording that ended,** so what came is coded, and `--force` replaces the output with it. Check the
 feeder's exit code or the report's Length before you let go of an older file.
 
+It refuses a WAV file in the same way. That's one that begins with `RIFF` or `RF64`, any four bytes,
+and `WAVE`. Anything else is taken for samples. So **any other header can shift the wires unnoticed,
+and so can appending to a recording that was cut partway through a set of three samples.** A dip on
+B may then be listed as a sure dip on C.
+
 A logger that loses power can stop partway through a set of three samples. The one to five bytes
 after the last whole set are kept exactly, and the coded file grows by just that many. The report
 then has a line such as "Leftover: 5 bytes". Its Length counts whole sets, and its Size every byte.

@@ -11,12 +11,22 @@ import ./settings { Rate, Settings }
 // Coded segments are written out this many at a time.
 const batch_size = 64
 
-// What was given can't be a logger's recording. A feeder that fails to start sends no bytes.
-pub type BadRecording = empty
+// A feeder that fails to start sends no bytes, and a WAV file's header would shift the wires.
+pub type BadRecording = empty | wav
+
+const wav_mark_size = 12
 
 // Looks at the recording's first bytes, and leaves them to be read.
 pub fn check_start(edit input: io.Reader) {
-  if input.fill(1) == 0 { fail BadRecording.empty }
+  if input.fill(wav_mark_size) == 0 { fail BadRecording.empty }
+  if is_wav(input.buffered()) { fail BadRecording.wav }
+}
+
+// The four bytes between its two words are a size.
+fn is_wav(start: [u8]) -> Bool {
+  start.size >= wav_mark_size
+    and (start.starts_with("RIFF") or start.starts_with("RF64"))
+    and start[8..].starts_with("WAVE")
 }
 
 // Passes the coded file to `write`, a part at a time.

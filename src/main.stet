@@ -154,6 +154,7 @@ fn run_and_report(command: Command) -> u8 {
       io.Error(e) => "{e}"
       BadFile(bad) => describe(bad)
       BadRecording(:empty) => "the recording is empty"
+      BadRecording(:wav) => "the recording is a WAV file, but raw samples are needed"
       BadOutput(:is_the_input) => "the output is the same file as the input"
       BadOutput(:exists) => "the output already exists; use --force to replace it"
       BadOutput(:holds(:coded)) => "the output is a coded file, so it won't be replaced"

@@ -45,6 +45,9 @@ empty="the recording is empty"
 cat misspelled 2> /dev/null | refused "$empty" encode - coded $options
 refused "$empty" encode - new $options < /dev/null
 
+wav="the recording is a WAV file, but raw samples are needed"
+{ printf RIFF; sleep 0.2; printf sizeWAVE; } | refused "$wav" encode - coded $options
+
 # Outputs that aren't ordinary files are written to without being read.
 "$PROGRAM" encode raw /dev/null $options > /dev/null
 "$PROGRAM" decode coded ../restored
