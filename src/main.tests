@@ -65,6 +65,16 @@ test "a span can be restored as seconds and volts" with scenarios {
   })
 }
 
+test "a time with a point in its minutes is refused" with scenarios {
+  command = each("decode coded -", "events coded --volts 230 --hz 50")
+  option = each("--from", "--to")
+  with_recording(1, () => {
+    expect run_command(encode_it).exit_code == 0
+    stderr = "threephase: {option} must be a time such as 90, 1:30 or 26:01:30.5 (see --help)\n"
+    expect run_command("{command} {option} 1.30:00") == CommandResult { exit_code: 2, stderr }
+  })
+}
+
 test "both ends get the same list, and it points at the sag" with scenarios {
   var generator = Generator(800)
   sag = Running { peaks: [10_000.0, 16_260.0, 16_260.0] }
