@@ -9,6 +9,16 @@ test "what isn't a time is refused" {
   expect Elapsed.read(text) is none
 }
 
+test "only the seconds may have a decimal point or a fraction" {
+  (text, milliseconds) =
+    each(("2", 2_000), ("2.", 2_000), ("2.0", 2_000), ("2.25", 2_250), ("25e-1", 2_500))
+  (before, counted) = each(("", 0), ("1:", 60_000), ("1:01:", 3_660_000))
+  expect Elapsed.read("{before}{text}") == Elapsed { milliseconds: counted + milliseconds }
+
+  as_minutes_or_hours = each("{text}:00", "1:{text}:00", "{text}:00:00")
+  expect (Elapsed.read(as_minutes_or_hours) is not none) == (text == "2")
+}
+
 test "a time is read back as it was printed" (time: Elapsed) {
   expect Elapsed.read("{time}") == time
 }
