@@ -46,6 +46,7 @@
 - The message about a damaged file gives a time, and `decode --to` that time still works. Nothing
   after the damage can be restored. A pipe may already have had some of the good part.
 - A file is called cut short only if it lacks its end marker. Otherwise it's called damaged.
+- In `--from` and `--to`, only the seconds may have a decimal point or a fraction.
 - `--to` past the end stops at the end. `--from` past the end is refused.
 - The model changes at most once a block, which lasts 1/16 to 1/8 of a second at rates from 512 to a
   million. A wheel is tracked if it makes 1 to 64 turns in a block, so a generator below about 8 to

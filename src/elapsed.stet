@@ -47,6 +47,10 @@ pub Elapsed is FromText {
     for i, field in fields {
       value = try Seconds.read(field)
       if not field[0].is_digit() or (i > 0 and value >= 60) { return none }
+
+      // 1.30:00 is a slip for 1:30:00, so only the seconds may have a point or a fraction.
+      is_whole = not field.has('.') and value.units % 1_000 == 0
+      if i < fields.size - 1 and not is_whole { return none }
       milliseconds = milliseconds * 60 + value.units
     }
 
