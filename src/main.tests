@@ -711,3 +711,14 @@ test "a margin that's negative, too fine or not a number is refused" with scenar
     expect refused.stderr.lines()[0].contains("--margin")
   })
 }
+
+fn bad_option(message: Str) -> CommandResult {
+  CommandResult { exit_code: 2, stderr: "threephase: {message} (see --help)\n" }
+}
+
+test "a margin of ten million is called too large" with scenarios {
+  with_events(() => {
+    expect run_command("{list_events_in_it} --margin 10000000")
+      == bad_option("--margin is too large")
+  })
+}
