@@ -722,3 +722,39 @@ test "a margin of ten million is called too large" with scenarios {
       == bad_option("--margin is too large")
   })
 }
+
+const for_its_places = " has to be a number with at most 12 decimal places"
+
+test "every figure that can't be read is refused for its real fault" with scenarios {
+  encoding_with = "encode raw coded --rate 8 --scale 1 --error 1"
+  (command, option) = each(
+    (encoding_with, "--scale"),
+    (encoding_with, "--error"),
+    (list_events_in_it, each("--volts", "--hz", "--low", "--high", "--slow", "--fast", "--margin")),
+  )
+  with_recording(1, () => {
+    for (figure, fault) in [
+      ("9223372.036854775808", " is too large"),
+      ("10000000.5", " is too large"),
+      ("123456789012345678901234567890123456789012345", " is too large"),
+      ("1e999", " is too large"),
+      ("-10000000", ": can't be negative"),
+      ("-1e999", ": can't be negative"),
+      ("9000000.0000000000001", for_its_places),
+      ("1e-999", for_its_places),
+      ("10000000V", for_its_places),
+      ("inf", for_its_places),
+    ] {
+      expect run_command("{command} {option} {figure}") == bad_option("{option}{fault}")
+      expect run_command("{command} {option}={figure}") == bad_option("{option}{fault}")
+    }
+  })
+}
+
+test "the largest figure is accepted, and other options keep their own messages" with scenarios {
+  with_events(() => {
+    expect run_command("{list_events_in_it} --margin 9223372.036854775807").exit_code == 0
+    expect run_command("encode raw coded --rate 10000000000 --scale 1 --error 1")
+      == bad_option("--rate must be 1 to 4294967295")
+  })
+}
