@@ -69,6 +69,7 @@
   break a run. `--top` applies after each run has been cut to one row.
 - The six figures that `events` takes are read like `--error`: up to 12 decimal places, and up to
   about 9.2 million. Their percentages, and every comparison with them, are exact.
+- A figure past that is called too large, even in `--scale`, unless it's refused for being negative.
 - `--margin` is read the same way, may be zero, and isn't rounded to counts. It's compared with the
   error that the file's report gives, which may be under the `--error` that was asked for.
 - A run whose margin was too small still exits with 0. One that refuses its file doesn't mention it.

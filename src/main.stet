@@ -10,7 +10,7 @@ import ./demo
 import ./elapsed { Elapsed }
 import ./encoding { BadRecording }
 import ./file_format { BadFile, Damage, FileReader }
-import ./settings { Rate, Scale, Settings, VoltageError, tolerance_for }
+import ./settings { Rate, Scale, Settings, VoltageError, is_beyond_volts, tolerance_for }
 import ./supply { Positive, Supply }
 
 // Codes a three-phase generator's voltages into a small file, and restores them.
@@ -129,7 +129,7 @@ fn main() -> u8 {
     }
   }
 
-  options = cli.read<Options>("threephase") catch e { return cli.report(e) }
+  options = cli.read<Options>("threephase") catch e { return cli.report(reworded(e)) }
   if not options.command.saves_a_file() { return run_and_report(options.command) }
 
   // A save that's canceled removes its unfinished file, which may have gigabytes.
@@ -137,6 +137,20 @@ fn main() -> u8 {
     sockets.until_signal([:int, :term, :hup], 5s, () => run_and_report(options.command))
   if received is some(signal) { Signals.exit_with_signal(signal) }
   exit_code
+}
+
+// The library blames the decimal places for any figure that it can't read, even a huge one.
+fn reworded(take error: cli.Error) -> cli.Error {
+  position = error.position else return error
+  args = Env.args()
+  figure = "{args[position]}".trim_prefix("{error.name.unquoted()}=")
+  if not "{error}".contains("decimal places") or not is_beyond_volts(figure) { return error }
+
+  if figure.starts_with("-") {
+    cli.invalid("threephase", "{error.name}: can't be negative")
+  } else {
+    cli.invalid("threephase", "{error.name} is too large")
+  }
 }
 
 fn Command.saves_a_file(self) -> Bool {
