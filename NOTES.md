@@ -1,18 +1,15 @@
 # Notes
 
 ## Open questions
-- Should a `--margin` that's under the file's error be used as it is? Its ticket says that the margin
-  takes the error's place, and may be zero. But that would break rules 10 and 11, which the ticket
-  doesn't lift. At an error of 4 V and a margin of 0, an original of 205 V that's restored as 208 V
-  wouldn't be listed, and one of 209 V that's restored as 206 V would be a "yes". So for now such a
-  file is judged by its own error, and a line on standard error says so.
+None.
 
 ## Rules that must always hold
 1. Every restored sample, on all three wires, is within the voltage error that we chose.
 2. The restored recording has exactly as many samples as the original. A whole one has exactly the
    original's size, wherever the original ended.
 3. When tracking is lost, samples are coded directly until it locks again.
-4. Steady running costs almost nothing.
+4. Steady running costs almost nothing. From five seconds after a disturbance ends, it costs about
+   what it would if it were coded alone, at any rate.
 5. A file that was damaged or cut short on the way is refused, and never restored wrongly.
 6. The list of moments points the engineer at the seconds that cost the most.
 7. A run that fails never spoils our recording, or a file that was already there.
@@ -57,7 +54,10 @@
 - Swapped wires are tracked, and show as negative Hz. So does one probe that's connected backward.
 - A single live phase is tracked too. It has no direction, so a new lock on it shows as positive Hz.
   A slow or very lopsided wheel needs more steering, which can take up to 3 KB a segment.
-- Ripples above half the sample rate aren't modeled, so they cost corrections.
+- Ripples above half the sample rate aren't looked for, so they cost corrections. One that was found
+  at a lower speed is kept only while it helps.
+- A shape that still needs corrections is fitted afresh once a second, or every three seconds if it
+  misses by about as little as it ever has in its segment. That isn't a loss of tracking.
 - The coder starts afresh every 262,144 samples on a wire. That costs a few dozen bytes, so a quiet
   recording lists those seconds, as "new segment". The last fresh start comes a block sooner if it
   would otherwise leave too few samples to lock onto.
@@ -72,7 +72,8 @@
 - A figure past that is called too large, even in `--scale`, unless it's refused for being negative.
 - `--margin` is read the same way, may be zero, and isn't rounded to counts. It's compared with the
   error that the file's report gives, which may be under the `--error` that was asked for.
-- A run whose margin was too small still exits with 0. One that refuses its file doesn't mention it.
+- A margin under the file's error gives way to that error, which keeps rules 10 and 11. The run says
+  so on standard error, and exits with 0. One that refuses its file doesn't mention it.
 - A default counts when limits are compared, so `--volts 230 --low 253` exits with 2.
 - A reading can be a swell as well as an outage, if the margin is large or `--high` is small.
 - The gap before a reading is counted from the latest end in the event so far. A gap of exactly a

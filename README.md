@@ -166,8 +166,10 @@ again. Its memory grows only with the number of events.
 ## Limits
 - Three wires at nearly one voltage make no wheel, so they're coded directly. That takes about 2.5 KB
   a second at the example's settings, where a wheel takes a few bytes.
-- Ripples can linger in the model for a few seconds after a noisy fault. In trials those seconds cost
-  up to 15 KB, and one may be listed though the generator was healthy by then.
+- A disturbance's ripples can linger in the model for about a second, or for three if the noise is
+  nearly as strong or a segment began meanwhile. After short faults that cost up to 6 KB in trials,
+  and such a second may be listed though the generator was healthy by then. From five seconds on,
+  steady running costs about what it would alone.
 
 ## How sure you can be
 **Proved:**
@@ -194,6 +196,8 @@ again. Its memory grows only with the number of events.
   it, and no failure is reported once the save has succeeded, though Ctrl-C can still end the run.
   Output to `-`, /dev/stdout or a pipe isn't covered: a run that fails may have written part of it,
   even if the shell sends it to a file.
+- `encode` prints no report and saves nothing unless the recording's first bytes have passed its
+  check. That this check refuses just empty recordings and WAV files is only tested.
 - Whatever a segment says its size is, under 17 MB of the coded file is asked for at once.
 
 Most of these are about one step, such as one segment or one reading. That the steps add up to a
@@ -214,7 +218,8 @@ stops if a segment would be too large for the decoder. Even pure noise takes an 
 - Writing CSV.
 - That leftover bytes are kept, so that a whole restored recording has the original's size.
 - Locking, following, losing the lock and finding it again, keeping it from one segment to the next
-  even with wires dead, and how small the files are.
+  even with wires dead, and how small the files are. Generated faults, rough loads, run-downs and
+  runaways, at rates from 200 to 4,000, test that steady running is cheap again five seconds later.
 - The list of moments: each second's share of the bytes, their order, their Hz and volts, and that a
   run of direct coding takes one row at most.
 - The list of events as a whole: turning your options into limits, where readings start and end,
@@ -223,6 +228,7 @@ stops if a segment would be too large for the decoder. Even pure noise takes an 
   hides no harm and that a "yes" really happened. Both are tried with and without a margin.
 - Reading `--margin` from the command line, the line that says when it was too small, and that it
   changes no slow or fast event.
+- Reading times from the command line, and the messages for figures that can't be read.
 - That a file that's damaged or cut short is refused, by its checksums and its end marker.
 - That the input is never written to, and that another file is only replaced as "Replacing files"
   says. A file that's piped in counts as another file.
