@@ -14,16 +14,24 @@ const low = 207
 const high = 253
 
 // How the generator runs for a while. Most of the voltages are near a limit.
-table Volts | rms: F64 {
-  usual     | 230.0
-  dead      | 0.0
-  faint     | 22.0
-  sagging   | 206.0
-  straining | 254.0
-  surging   | 300.0
+table Strength | rms: F64 {
+  usual        | 230.0
+  dead         | 0.0
+  faint        | 22.0
+  sagging      | 206.0
+  straining    | 254.0
+  surging      | 300.0
 }
 
-type Part { frames: u8, volts: Volts, wire_b: Volts?, hertz: Hertz, is_backward: Bool, ramps: Bool }
+type Part {
+  frames: u8,
+  volts: Strength,
+  wire_b: Strength?,
+  hertz: Hertz,
+  is_backward: Bool,
+  ramps: Bool,
+}
+
 type Hertz = Int where 0 <= it <= 28
 type Nominal = Int where 1 <= it <= 31
 type Error = Int where 0 <= it <= 30
@@ -69,7 +77,7 @@ fn code(original: [i16], error: Error, segment_frames: FrameCount) -> Restored {
     restored.samples += decoded.samples
     for block in decoded.log {
       for i in 0..block.frames {
-        speed = block.reading.map(wheel => i128(wheel.speed +% i *% wheel.acceleration).abs())
+        speed = block.wheel.map(wheel => i128(wheel.speed +% i *% wheel.acceleration).abs())
         restored.speeds.push(speed)
       }
     }

@@ -109,9 +109,9 @@ Events is cli.Cli {
 Demo is cli.Cli { output as "--out RECORDING" }
 
 // A file counts as coded if it begins with a sound header. Any other may be somebody's recording.
-type Kind = coded | recording
+type Contents = coded | recording
 
-type BadOutput = is_the_input | exists | holds(Kind)
+type BadOutput = is_the_input | exists | holds(Contents)
 
 // Files are only written by these two saves, which replace one whole or not at all.
 claim never uses files except [files.read, io.save_with, io.save_or_print]
@@ -295,7 +295,7 @@ fn check_output(input: Path?, output: Path?, force: Bool) {
 }
 
 // A run can take hours, so it looks again as it ends, in case the name has been taken since.
-fn check_replaceable(output: Path?, force: Bool, kind: Kind) {
+fn check_replaceable(output: Path?, force: Bool, kind: Contents) {
   check_forced(output, force)
   check_kind(output, kind)
 }
@@ -306,13 +306,13 @@ fn check_forced(output: Path?, force: Bool) {
 }
 
 // A pipe hides which file feeds it, so even --force only replaces a file with one of its own kind.
-fn check_kind(output: Path?, kind: Kind) {
+fn check_kind(output: Path?, kind: Contents) {
   target = output else return
   if kind_of(target) is some(held) and held != kind { fail BadOutput.holds(held) }
 }
 
 // Returns none if there's nothing to lose: the file is missing, empty or not an ordinary one.
-fn kind_of(path: Path) -> Kind? {
+fn kind_of(path: Path) -> Contents? {
   if io.stat(path)?.kind != :file { return none }
   var input = io.reader(path)
   if input.fill(1) == 0 { return none }

@@ -65,19 +65,19 @@ pub fn Model.advanced(take self, frames: Size) -> Model? {
 }
 
 // The wheel at a glance. Its size, and that of the wave that turns against it, are peaks in counts.
-pub data Reading { speed: Angle, acceleration: Angle = 0, size: Int, imbalance: Int }
+pub data Glance { speed: Angle, acceleration: Angle = 0, size: Int, imbalance: Int }
 
 // Returns the speed this many frames into the block, ignoring its direction.
-pub fn Reading.speed_after(self, frames: Size) -> i128 {
+pub fn Glance.speed_after(self, frames: Size) -> i128 {
   i128(@speed +% frames *% @acceleration).abs()
 }
 
-pub fn Model.reading(self) -> Reading? {
+pub fn Model.glance(self) -> Glance? {
   :locked(wheel, shape) = self else return none
   along = shape.value(Term { order: 1, sequence: :backward, axis: :along })
   across = shape.value(Term { order: 1, sequence: :backward, axis: :across })
   imbalance = F64(along).hypot(F64(across)).round().to_int()
     else panic("a segment has too few changes to make a term that large")
   Motion { speed, acceleration, .. } = wheel.motion
-  Reading { speed, acceleration, size: shape.value(size_term), imbalance }
+  Glance { speed, acceleration, size: shape.value(size_term), imbalance }
 }

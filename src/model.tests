@@ -27,11 +27,14 @@ test "there's no wheel to steer in direct coding" {
   expect model.apply(Changes { steer: Steer { angle: 1 } }, 6) fails Malformed {}
 }
 
-test "a block's reading gives the wheel's speed at each of its frames" (steer: Steer, frames: u8) {
+test "a glance at a block gives the wheel's speed at each of its frames" (
+  steer: Steer,
+  frames: u8,
+) {
   var model = Model()
   model.apply(Changes { switch: :to_wheel(6), steer }, 8)
-  at_first = model.reading() else panic("it's locked")
+  at_first = model.glance() else panic("it's locked")
   for _ in 0..frames { model.advance(1) }
-  later = model.reading() else panic("it's still locked")
+  later = model.glance() else panic("it's still locked")
   expect at_first.speed_after(frames) == i128(later.speed).abs()
 }

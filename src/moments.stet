@@ -1,5 +1,5 @@
 // Finds the costliest seconds of a recording as its blocks go by, and notes what happened in them.
-import ./model { Reading }
+import ./model { Glance }
 import ./segment { BlockLog }
 import ./settings { Rate }
 import ./shape { Term }
@@ -7,7 +7,8 @@ import ./shape { Term }
 // A second isn't listed if one this near cost more, so that one disturbance doesn't fill the list.
 const nearby_seconds = 2
 
-pub table Event | words: Str {
+// What a moment lists under Recorded.
+pub table Label | words: Str {
   lost          | "lost tracking"
   direct        | "direct coding"
   locked        | "locked"
@@ -20,8 +21,8 @@ pub table Event | words: Str {
   corrections   | "corrections"
 }
 
-// The lowest and highest of each part of some readings.
-pub data Extremes { lowest: Reading, highest: Reading }
+// The lowest and highest of each part of some glances at the wheel.
+pub data Extremes { lowest: Glance, highest: Glance }
 
 // The blocks that start in one second. `frame` is the start of the costliest, and `extremes` is
 // none if the wheel wasn't tracked in any.
@@ -31,27 +32,27 @@ pub data Second {
   bytes: Size = 0,
   most_in_a_block: Size = 0,
   extremes: Extremes? = none,
-  events: u16 = 0,
+  labels: u16 = 0,
 }
 
-pub fn Second.has(self, event: Event) -> Bool { (@events >> Int(event)) & 1 == 1 }
+pub fn Second.has(self, label: Label) -> Bool { (@labels >> Int(label)) & 1 == 1 }
 
-fn Second.note(edit self, event: Event) { @events |= u16(1) << Int(event) }
+fn Second.note(edit self, label: Label) { @labels |= u16(1) << Int(label) }
 
 fn Second.add(edit self, block: BlockLog, frame: Size, was_locked: Bool) {
   @bytes += block.bytes
   if block.bytes > @most_in_a_block { (@frame, @most_in_a_block) = (frame, block.bytes) }
 
-  reading = block.reading else {
+  wheel = block.wheel else {
     @note(:direct)
     if was_locked { @note(:lost) }
     return
   }
 
-  known = @extremes else Extremes { lowest: reading, highest: reading }
+  known = @extremes else Extremes { lowest: wheel, highest: wheel }
   @extremes = Extremes {
-    lowest: combine(known.lowest, reading, (a, b) => min(a, b)),
-    highest: combine(known.highest, reading, (a, b) => max(a, b)),
+    lowest: combine(known.lowest, wheel, (a, b) => min(a, b)),
+    highest: combine(known.highest, wheel, (a, b) => max(a, b)),
   }
 
   if block.is_corrected { @note(:corrections) }
@@ -61,11 +62,11 @@ fn Second.add(edit self, block: BlockLog, frame: Size, was_locked: Bool) {
   }
 
   if block.changes.has_steer() { @note(:speed) }
-  for change in block.changes.terms { @note(event_for(change.term)) }
+  for change in block.changes.terms { @note(label_for(change.term)) }
 }
 
-fn combine(a: Reading, b: Reading, pick: fn(Int, Int) -> Int) -> Reading {
-  Reading {
+fn combine(a: Glance, b: Glance, pick: fn(Int, Int) -> Int) -> Glance {
+  Glance {
     speed: pick(a.speed, b.speed),
     acceleration: pick(a.acceleration, b.acceleration),
     size: pick(a.size, b.size),
@@ -73,7 +74,7 @@ fn combine(a: Reading, b: Reading, pick: fn(Int, Int) -> Int) -> Reading {
   }
 }
 
-fn event_for(term: Term) -> Event {
+fn label_for(term: Term) -> Label {
   match term.order {
     0 => :offset
     1 => if term.sequence == :forward { :size } else { :imbalance }

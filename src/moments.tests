@@ -1,9 +1,9 @@
 import ./changes { Changes, TermChange }
 
-const usual = Reading { speed: 5, size: 100, imbalance: 1 }
+const usual = Glance { speed: 5, size: 100, imbalance: 1 }
 
-fn block(bytes: Size, reading: Reading? = usual, changes: Changes = Changes {}) -> BlockLog {
-  BlockLog { frames: 64, bytes, changes, is_corrected: false, reading }
+fn block(bytes: Size, wheel: Glance? = usual, changes: Changes = Changes {}) -> BlockLog {
+  BlockLog { frames: 64, bytes, changes, is_corrected: false, wheel }
 }
 
 fn ledger_of(blocks: [BlockLog], rate: Rate, wanted: Size) -> Ledger {
@@ -26,7 +26,7 @@ fn is_one_run(blocks: [BlockLog], rate: Rate, one: Int, other: Int) -> Bool {
   for second in min(one, other)..=max(one, other) {
     first = (second * rate).ceil_div(64)
     started = blocks.first_items(((second + 1) * rate).ceil_div(64))[first..]
-    if not started.is_empty() and started.all(entry => entry.reading is not none) { return false }
+    if not started.is_empty() and started.all(entry => entry.wheel is not none) { return false }
   }
 
   true
@@ -67,9 +67,9 @@ test "an outage takes one row, however long it is" (drawn: List<[(Few, Few); 4]>
   expect found.map(second => second.has(:direct)) == [true, false]
 }
 
-test "a moment says when, how far the readings moved, and what happened" {
+test "a moment says when, how far the wheel's figures moved, and what happened" {
   backward = TermChange { term: Term { order: 1, sequence: :backward, axis: :along }, amount: 30 }
-  sagging = block(9, Reading { speed: 4, size: 70, imbalance: 31 }, Changes { terms: [backward] })
+  sagging = block(9, Glance { speed: 4, size: 70, imbalance: 31 }, Changes { terms: [backward] })
   locking = block(20, changes: Changes { switch: :to_wheel(10) })
   ledger = ledger_of([locking, sagging, block(50, none), block(50, none), locking], 640, 1)
   expect (ledger.frames, ledger.direct_frames, ledger.losses) == (320, 128, 1)
@@ -77,11 +77,11 @@ test "a moment says when, how far the readings moved, and what happened" {
   moment = ledger.moments()[0]
   expect (moment.frame, moment.bytes) == (128, 149)
   expect moment.extremes == Extremes {
-    lowest: Reading { speed: 4, size: 70, imbalance: 1 },
-    highest: Reading { speed: 5, size: 100, imbalance: 31 },
+    lowest: Glance { speed: 4, size: 70, imbalance: 1 },
+    highest: Glance { speed: 5, size: 100, imbalance: 31 },
   }
 
-  expect Event.all.filter(event => moment.has(event)) == [:lost, :direct, :locked, :imbalance]
+  expect Label.all.filter(label => moment.has(label)) == [:lost, :direct, :locked, :imbalance]
 }
 
 test "the start of a segment isn't taken for a lost lock" {
@@ -89,10 +89,10 @@ test "the start of a segment isn't taken for a lost lock" {
   ledger = ledger_of([block(0), locking], 64, 1)
   expect ledger.losses == 0
   moment = ledger.moments()[0]
-  expect Event.all.filter(event => moment.has(event)) == [:new_segment]
+  expect Label.all.filter(label => moment.has(label)) == [:new_segment]
 }
 
-test event_for {
+test label_for {
   Term { order: 0, sequence: :common, axis: :along }  => :offset
   Term { order: 1, sequence: :forward, axis: :along } => :size
   Term { order: 1, sequence: :common, axis: :across } => :imbalance

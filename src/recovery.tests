@@ -97,7 +97,7 @@ test "healthy running is cheap after a short fault" {
   expect costs.first_moment() == 1
 
   // The three wires are equal, so any imbalance has to be well under the error.
-  expect costs.log.last_items(3_000).all(block => block.reading is some(r) and r.imbalance < 25)
+  expect costs.log.last_items(3_000).all(block => block.wheel is some(it) and it.imbalance < 25)
 }
 
 test "steady running is cheap with a dead wire and offset probes" {

@@ -2,7 +2,7 @@
 import unicode
 import ./angles { Angle, quarter_turn }
 import ./elapsed { Elapsed }
-import ./moments { Event, Extremes, Ledger, Second }
+import ./moments { Label, Extremes, Ledger, Second }
 import ./samples { frame_bytes }
 import ./settings { Settings }
 
@@ -37,13 +37,13 @@ fn row(moment: Second, settings: Settings) -> List<Text> {
     moment.bytes.with_commas(),
   ]
   cells.append(
-    if moment.extremes is some(known) { readings(known, settings) } else { ["-", "-", "-"] }
+    if moment.extremes is some(known) { wheel_cells(known, settings) } else { ["-", "-", "-"] }
   )
-  cells.push(Event.all.filter(event => moment.has(event)).map(event => event.words).join(", "))
+  cells.push(Label.all.filter(label => moment.has(label)).map(label => label.words).join(", "))
   cells
 }
 
-fn readings(extremes: Extremes, settings: Settings) -> List<Text> {
+fn wheel_cells(extremes: Extremes, settings: Settings) -> List<Text> {
   Extremes { lowest, highest } = extremes
   [
     range(hertz(lowest.speed, settings), hertz(highest.speed, settings)),

@@ -5,7 +5,7 @@ part format/segment
 
 import ./changes { ChangeCoder, Changes }
 import ./corrections { CorrectionCoder }
-import ./model { Model, Reading }
+import ./model { Model, Glance }
 import ./range_coder { Cursor, Decoder, Encoder, Malformed }
 import ./samples { is_faithful, is_within, wire_count }
 import ./settings { Rate, Settings }
@@ -25,16 +25,16 @@ pub data Segment { frames: FrameCount, payload: List<u8> } where payload.size <=
 pub const framing_size = 12
 
 // What happened in a block, and how many bytes it took. The first block of a segment is also
-// charged for starting it.
+// charged for starting it. `wheel` is none if the block is coded directly.
 pub data BlockLog {
   frames: Size,
   bytes: Size,
   changes: Changes,
   is_corrected: Bool,
-  reading: Reading?,
+  wheel: Glance?,
 }
 
-pub fn BlockLog.is_locked(self) -> Bool { @reading is not none }
+pub fn BlockLog.is_locked(self) -> Bool { @wheel is not none }
 
 pub data Encoded { segment: Segment, log: List<BlockLog> }
 pub data Decoded { samples: List<i16>, log: List<BlockLog> }
@@ -98,7 +98,7 @@ pub fn decode(segment: Segment, settings: Settings) -> Decoded {
     is_corrected = correction_coder.read(edit decoder, edit block)
 
     bytes = framing_size + decoder.position - charged
-    log.push(BlockLog { frames, bytes, changes, is_corrected, reading: model.reading() })
+    log.push(BlockLog { frames, bytes, changes, is_corrected, wheel: model.glance() })
     model.advance(frames)
     frame += frames
     charged += bytes

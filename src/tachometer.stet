@@ -1,7 +1,7 @@
 // Finds the wheel's mean speed in each whole second that's tracked throughout, as the blocks go by.
 import ./angles { whole_turn }
 import ./events { Event, Kind, Timeline }
-import ./model { Reading }
+import ./model { Glance }
 import ./rms { Mean }
 import ./segment { BlockLog }
 import ./settings { Rate }
@@ -9,7 +9,7 @@ import ./supply { Fine, Supply, fine_per_whole }
 
 // How far the wheel has turned in the second that begins at frame `start`, in the frames of it that
 // were tracked. Once that's all of them, the number of turns is its speed in hertz.
-type Second { start: Size, tracked: Size = 0, turned: i128 = 0 }
+type TurnCount { start: Size, tracked: Size = 0, turned: i128 = 0 }
 
 // Only seconds that are wholly in the frames from `first` up to `end` count. In a second, the wheel
 // should turn by an angle from `least` to `most`.
@@ -19,7 +19,7 @@ pub type Tachometer {
   end: Size,
   least: i128,
   most: i128,
-  current: Second = Second { start: 0 },
+  current: TurnCount = TurnCount { start: 0 },
   pub readonly seconds_with_a_speed: Size = 0,
   pub readonly timeline: Timeline,
 }
@@ -46,16 +46,16 @@ fn angle_in_a_second(hertz: Fine, rounding: Round) -> i128 {
 pub fn Tachometer.add(edit self, log: [BlockLog], first: Size) {
   var start = first
   for block in log {
-    if block.reading is some(wheel) { @add_tracked(wheel, start, block.frames) }
+    if block.wheel is some(wheel) { @add_tracked(wheel, start, block.frames) }
     start += block.frames
   }
 }
 
-fn Tachometer.add_tracked(edit self, wheel: Reading, start: Size, frames: Size) {
+fn Tachometer.add_tracked(edit self, wheel: Glance, start: Size, frames: Size) {
   stop = min(start + frames, @end)
   var frame = max(start, @first)
   while frame < stop {
-    if frame - @current.start >= @rate { @current = Second { start: frame - frame % @rate } }
+    if frame - @current.start >= @rate { @current = TurnCount { start: frame - frame % @rate } }
     next = min(@current.start + @rate, stop)
     @current.turned += angle_turned(wheel, frame - start, next - start)
     @current.tracked += next - frame
@@ -64,7 +64,7 @@ fn Tachometer.add_tracked(edit self, wheel: Reading, start: Size, frames: Size) 
   }
 }
 
-fn Tachometer.judge(edit self, second: Second) {
+fn Tachometer.judge(edit self, second: TurnCount) {
   @seconds_with_a_speed += 1
   if @least <= second.turned <= @most { return }
 
@@ -74,7 +74,7 @@ fn Tachometer.judge(edit self, second: Second) {
 }
 
 // Adds up the wheel's speeds at a block's frames, from one up to another, ignoring direction.
-fn angle_turned(wheel: Reading, from: Size, to: Size) -> i128 {
+fn angle_turned(wheel: Glance, from: Size, to: Size) -> i128 {
   require from < to
 
   // The speeds rise or fall evenly, unless they pass through zero or wrap.

@@ -5,11 +5,11 @@ const rate = 128
 const usual = Supply { volts: 230, hz: 50, slow: 47.5, fast: 52.5 }
 
 fn block(hertz: Fine?, nudge: Int = 0) -> BlockLog {
-  reading = hertz.map(known => {
-    Reading { speed: Int(angle_in_a_second(known, :floor) / rate) + nudge, size: 1, imbalance: 0 }
+  wheel = hertz.map(known => {
+    Glance { speed: Int(angle_in_a_second(known, :floor) / rate) + nudge, size: 1, imbalance: 0 }
   })
 
-  BlockLog { frames: 64, bytes: 0, changes: Changes {}, is_corrected: false, reading }
+  BlockLog { frames: 64, bytes: 0, changes: Changes {}, is_corrected: false, wheel }
 }
 
 fn at(hertz: supply.Figure, nudge: Int = 0) -> BlockLog { block(supply.fine(hertz), nudge) }
@@ -53,7 +53,7 @@ test "slow seconds join only if they're next to each other" {
   expect measured(log) == (4, [(:slow, 0, 256, 400), (:slow, 384, 512, 460)])
 }
 
-test "the angle turned is the sum of the speeds" (wheel: Reading, from: u8, more: u8) {
+test "the angle turned is the sum of the speeds" (wheel: Glance, from: u8, more: u8) {
   to = Int(from) + more + 1
   var total = i128(0)
   for frame in Int(from)..to {

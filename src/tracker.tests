@@ -101,7 +101,7 @@ test "a lock isn't lost to a new segment, whichever wires are dead" {
   expect second.segment.payload.size <= 100
 
   // No wires were swapped, so the report mustn't show negative Hz.
-  expect second.log.all(block => block.reading is some(reading) and reading.speed > 0)
+  expect second.log.all(block => block.wheel is some(wheel) and wheel.speed > 0)
 }
 
 test "it locks again if only one wire comes back" {
@@ -148,11 +148,11 @@ test "a generator that has faded away isn't tracked" {
   expect modes(encoded).ends_with("d".repeat(20))
 }
 
-type Level = Int where 0 <= it <= 10
+type Grade = Int where 0 <= it <= 10
 
 // Within 10 to 30 blocks, the voltage sinks from 4 to 14 times the tolerance down to what's left,
 // which is often nothing. Until then the speed drifts by up to 5 Hz a second.
-type Decline { tolerance: Level, first: Level, left: Level, length: Level, drift: Level }
+type Decline { tolerance: Grade, first: Grade, left: Grade, length: Grade, drift: Grade }
 
 fn Decline.counts(self) -> Int { 40 + 50 * @tolerance }
 
@@ -172,9 +172,9 @@ test "a wheel is reported only where there is one, and at about its speed" (decl
   log = encode(samples, Settings { rate: 800, scale: 0.02, tolerance: decline.counts() }).log
   for i, block in log {
     real = decline.running_at(0.08 * F64(i))
-    if block.reading is some(reading) {
+    if block.wheel is some(wheel) {
       expect real.peaks[0] > 0.5
-      expect (F64(reading.speed) / F64(quarter_turn) * 200.0 - real.hertz).abs() < 2.0
+      expect (F64(wheel.speed) / F64(quarter_turn) * 200.0 - real.hertz).abs() < 2.0
     } else {
       expect real.peaks[0] < 2.0 * F64(decline.counts())
     }

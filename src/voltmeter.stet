@@ -162,7 +162,7 @@ pub fn Voltmeter.read(self, segment: Decoded, first: Size) -> Readings {
   var readings = Readings(@rate)
   for number in @cycles.first_from(max(first, @first))..@cycles.first_from(stop) {
     start = Size(@cycles.start_of(number))
-    wheel = segment.log[(start - first) >> block_bits].reading
+    wheel = segment.log[(start - first) >> block_bits].wheel
     end = start + @cycles.length(wheel?.speed_after((start - first) & ((1 << block_bits) - 1)))
     if end <= @end {
       @feed(edit readings, Reading { start, end: Size(end) }, segment, first)

@@ -1,4 +1,4 @@
-import ./model
+import ./model { Glance }
 import ./settings
 import ./angles { quarter_turn }
 import ./changes { Changes }
@@ -8,13 +8,13 @@ import ./segment { BlockLog }
 const in_volts = Settings { rate: 400, scale: 1, tolerance: 2 }
 const usual = Supply { volts: 230, hz: 50 }
 
-fn segment_of(frames: [[i16; 3]], wheel: model.Reading? = none) -> Decoded {
+fn segment_of(frames: [[i16; 3]], wheel: Glance? = none) -> Decoded {
   log = frames.chunks(64).map(block => BlockLog {
     frames: block.size,
     bytes: 0,
     changes: Changes {},
     is_corrected: false,
-    reading: wheel,
+    wheel: wheel,
   })
 
   Decoded { samples: frames.flat_map(frame => copy frame[..]), log }
@@ -92,12 +92,7 @@ test "a reading lasts a turn of the wheel at the speed of its own first frame" {
   // At frames 0, 4 and 8, a turn takes 16, 8 and 5.3 frames.
   (speed, acceleration) = (quarter_turn / 4, quarter_turn / 16)
   sign = each(1, -1)
-  wheel = model.Reading {
-    speed: sign * speed,
-    acceleration: sign * acceleration,
-    size: 1,
-    imbalance: 0,
-  }
+  wheel = Glance { speed: sign * speed, acceleration: sign * acceleration, size: 1, imbalance: 0 }
 
   [swell] = events_in([segment_of(frames, wheel)]) else panic("there's one swell")
   expect (swell.start, swell.end, swell.worst.count) == (0, 16, 5)

@@ -1,4 +1,4 @@
-// What a block's coded changes mean. Each reading returns a value, what the coder has learned by
+// What a block's coded changes mean. Each function returns a value, what the coder has learned by
 // then, and the place after it. It's none if the bytes are malformed.
 part of changes
 

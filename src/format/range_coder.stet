@@ -1,5 +1,5 @@
 // What the range coder's bytes mean. The decoder is proved to read them this way, and the encoder
-// to write bytes that read this way as what it was given. Each reading is none if they're
+// to write bytes that read this way as what it was given. Each function returns none if they're
 // malformed.
 part of range_coder
 
@@ -49,8 +49,7 @@ spec fn Cursor.refilled(self) -> Cursor? {
   Cursor { ..self, position: @position + 1, offset, range: 256 * @range }.refilled()
 }
 
-// Like the other readings, this returns a value, what has been learned from it, and the place after
-// it.
+// Like the others, this returns a value, what has been learned from it, and the place after it.
 pub spec fn Cursor.decision(self, odds: Odds) -> (Bool, Odds, Cursor)? {
   opaque
 
