@@ -3,13 +3,13 @@ import cli
 import io
 import sockets
 import system
-import tasks
 import ./cycles { TooFewSamples }
 import ./decoding { Format, PastTheEnd, Span }
 import ./demo
 import ./elapsed { Elapsed }
 import ./encoding { BadRecording }
 import ./file_format { BadFile, Damage, FileReader }
+import ./replacing { BadOutput, Output, check_stdout_apart, first_look }
 import ./settings { Rate, Scale, Settings, VoltageError, is_beyond_volts, tolerance_for }
 import ./supply { Positive, Supply }
 
@@ -108,11 +108,6 @@ Events is cli.Cli {
 
 Demo is cli.Cli { output as "--out RECORDING" }
 
-// A file counts as coded if it begins with a sound header. Any other may be somebody's recording.
-type Contents = coded | recording
-
-type BadOutput = is_the_input | exists | holds(Contents)
-
 // Files are only written by these two saves, which replace one whole or not at all.
 claim never uses files except [files.read, io.save_with, io.save_or_print]
 
@@ -186,14 +181,16 @@ fn run_and_report(command: Command) -> u8 {
 fn run(command: Command) {
   // Reading and printing can take hours, so a run looks at its output's name again after both.
   claim if succeeds and command is not :moments(_) and command is not :events(_) {
-    after io.write_stdout(_) returned _ { check_replaceable returned _ }
-      and after encoding.encode(_, _, _, _, _) returned _ { check_replaceable returned _ }
-      and after decoding.decode(_, _, _, _) returned _ { check_replaceable returned _ }
-      and after demo.record(_, _) returned _ { check_replaceable returned _ }
+    after io.write_stdout(_) returned _ { Output.last_look returned _ }
+      and after encoding.encode(_, _, _, _, _) returned _ { Output.last_look returned _ }
+      and after decoding.decode(_, _, _, _) returned _ { Output.last_look returned _ }
+      and after demo.record(_, _) returned _ { Output.last_look returned _ }
   }
 
   // At every look, only `encode` counts as writing a coded file.
-  claim before check_kind(_, kind) { (kind == :coded) == (command is :encode(_)) }
+  claim before Output.check_contents(looked_at) {
+    (looked_at.contents == :coded) == (command is :encode(_))
+  }
 
   match command {
     :encode(options) => encode(options)
@@ -211,39 +208,27 @@ fn encode(options: Encode) {
 
   tolerance = tolerance_for(options.error, options.scale)
   settings = Settings { rate: options.rate, scale: options.scale, tolerance }
-  check_output(options.input.path(), options.output.path(), options.force)
-  check_apart(options.input.path(), output: none)  // The report is an output too.
-  check_kind(options.output.path(), :coded)
-
-  io.save_with(options.output.path(), write => {
+  output = first_look(options.input.path(), options.output.path(), :coded, options.force)
+  output.save_coded(write => {
     var input = io.reader_or_stdin(options.input.path())
     encoding.check_start(edit input)
     report = encoding.encode(input, settings, options.top, write)
 
     // Printing can fail, so it has to come before the new file takes the old one's place.
     io.write_stdout(report.text())
-    check_replaceable(options.output.path(), options.force, :coded)
   })
 }
 
 fn decode(options: Decode) {
-  check_output(options.input.path(), options.output.path(), options.force)
-  check_kind(options.output.path(), :recording)
+  output = first_look(options.input.path(), options.output.path(), :recording, options.force)
   var file = FileReader(io.reader_or_stdin(options.input.path()))
   span = Span { from: options.from, to: options.to }
   format: Format = if options.csv { :csv } else { :raw }
-  io.save_or_print(options.output.path(), write => {
-    decoding.decode(edit file, span, format, part => {
-      check_not_stopped(options.output.path())
-      write(part)
-    })
-
-    check_replaceable(options.output.path(), options.force, :recording)
-  })
+  output.save_recording(write => decoding.decode(edit file, span, format, write))
 }
 
 fn list_moments(options: Moments) {
-  check_apart(options.input.path(), output: none)
+  check_stdout_apart(options.input.path())
   var file = FileReader(io.reader_or_stdin(options.input.path()))
   io.write_stdout(decoding.survey(edit file, options.top).text())
 }
@@ -252,7 +237,7 @@ fn list_events(options: Events) {
   // A file that's refused prints nothing.
   claim before io.write_stdout(_) { decoding.find_events returned _ }
 
-  check_apart(options.input.path(), output: none)
+  check_stdout_apart(options.input.path())
   var file = FileReader(io.reader_or_stdin(options.input.path()))
   Events { volts, hz, low, high, slow, fast, margin, from, to, .. } = options
   supply = Supply { volts, hz, low, high, slow, fast, margin }
@@ -269,62 +254,9 @@ fn list_events(options: Events) {
 }
 
 fn make_demo(options: Demo) {
-  check_output(none, options.output.path(), options.force)
-  check_kind(options.output.path(), :recording)
+  output = first_look(none, options.output.path(), :recording, options.force)
   frames = Int(options.minutes) * 60 * demo.rate
-  io.save_or_print(options.output.path(), write => {
-    demo.record(frames, part => {
-      check_not_stopped(options.output.path())
-      write(part)
-    })
-
-    check_replaceable(options.output.path(), options.force, :recording)
-  })
-}
-
-// Ctrl-C is only noticed at a wait, and a run can write gigabytes without waiting for any input.
-fn check_not_stopped(output: Path?) {
-  target = output else return
-  if not tasks.yield_now() { fail io.error(target, :canceled) }
-}
-
-// A slip such as swapping the two names mustn't cost anyone weeks of recording.
-fn check_output(input: Path?, output: Path?, force: Bool) {
-  check_apart(input, output)
-  check_forced(output, force)
-}
-
-// A run can take hours, so it looks again as it ends, in case the name has been taken since.
-fn check_replaceable(output: Path?, force: Bool, kind: Contents) {
-  check_forced(output, force)
-  check_kind(output, kind)
-}
-
-fn check_forced(output: Path?, force: Bool) {
-  target = output else return
-  if not force and io.stat(target)?.kind == :file { fail BadOutput.exists }
-}
-
-// A pipe hides which file feeds it, so even --force only replaces a file with one of its own kind.
-fn check_kind(output: Path?, kind: Contents) {
-  target = output else return
-  if kind_of(target) is some(held) and held != kind { fail BadOutput.holds(held) }
-}
-
-// Returns none if there's nothing to lose: the file is missing, empty or not an ordinary one.
-fn kind_of(path: Path) -> Contents? {
-  if io.stat(path)?.kind != :file { return none }
-  var input = io.reader(path)
-  if input.fill(1) == 0 { return none }
-  _ = FileReader(input) catch BadFile(_) { return :recording }
-  :coded
-}
-
-// With no path, it's a standard stream, which the shell may have redirected to any file.
-fn check_apart(input: Path?, output: Path?) {
-  source = io.stat(input else "/dev/stdin") else return
-  target = io.stat(output else "/dev/stdout") else return
-  if source.kind == :file and source.is_same_file(target) { fail BadOutput.is_the_input }
+  output.save_recording(write => demo.record(frames, write))
 }
 
 fn describe(bad: BadFile) -> Text {
