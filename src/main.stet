@@ -8,105 +8,11 @@ import ./decoding { Format, PastTheEnd, Span }
 import ./demo
 import ./elapsed { Elapsed }
 import ./encoding { BadRecording }
+import ./figure_errors
 import ./file_format { BadFile, Damage, FileReader }
+import ./options { Command, Decode, Demo, Encode, Events, Moments, Options }
 import ./replacing { BadOutput, Output, check_stdout_apart, first_look }
-import ./settings { Rate, Scale, Settings, VoltageError, is_beyond_volts, tolerance_for }
-import ./supply { Positive, Supply }
-
-// Codes a three-phase generator's voltages into a small file, and restores them.
-data Options { command: Command }
-
-type Command =
-  | encode(Encode)    // code a recording, and list its costliest moments
-  | decode(Decode)    // restore a recording
-  | moments(Moments)  // check a coded file, and list its costliest moments
-  | events(Events)    // list dips, swells, outages and wrong speeds
-  | demo(Demo)        // make up a recording, for --rate 3200 --scale 0.02
-
-data Encode {
-  input: cli.FileOrDash,  // signed 16-bit little-endian samples: A, B, C, A, B, C...
-  output: cli.File,       // the coded file to write
-  rate: Rate,             // samples a second on each wire
-  scale: Scale,           // volts in one count of a sample
-  error: VoltageError,    // the most that a restored sample may be off by
-  top: Size = 10,         // how many moments to list
-  force: Bool,            // replace the output if it's a coded file, or empty
-}
-
-data Decode {
-  input: cli.FileOrDash,   // the coded file
-  output: cli.FileOrDash,  // the recording to write
-  from: Elapsed?,          // start at this time, as in 26:01:30.5
-  to: Elapsed?,            // stop just before this time
-  csv: Bool,               // write seconds and volts as text
-  force: Bool,             // replace the output, unless it's a coded file
-} where is_in_order(from, to), "--from has to be before --to"
-
-fn is_in_order(from: Elapsed?, to: Elapsed?) -> Bool {
-  (some(first), some(last)) = (from, to) else return true
-  first.milliseconds < last.milliseconds
-}
-
-data Moments {
-  input: cli.FileOrDash,  // the coded file
-  top: Size = 10,         // how many moments to list
-}
-
-data Events {
-  input: cli.FileOrDash,  // the coded file
-  volts: Positive,        // the RMS voltage that each wire should have
-  hz: Positive,           // the speed that the generator should have
-  low: Positive?,         // a dip is under this, or else under 90% of --volts
-  high: Positive?,        // a swell is over this, or else over 110% of --volts
-  slow: Positive?,        // a slow second is under this, or else under 95% of --hz
-  fast: Positive?,        // a fast second is over this, or else over 105% of --hz
-  margin: VoltageError?,  // judge readings by this, or by the file's error if that's larger
-  from: Elapsed?,         // start at this time, as in 26:01:30.5
-  to: Elapsed?,           // stop just before this time
-  csv: Bool,              // print only the events, in seconds and without units
-}
-  where is_in_order(from, to), "--from has to be before --to",
-    Supply { volts, hz, low, high, slow, fast }.has_volts_in_order(),
-    "--low has to be below --high",
-    Supply { volts, hz, low, high, slow, fast }.has_speeds_in_order(),
-    "--slow has to be below --fast"
-
-data Demo {
-  output: cli.FileOrDash,  // the recording to write
-  minutes: u32 = 10,       // how long it lasts
-  force: Bool,             // replace the output, unless it's a coded file
-}
-
-Options is cli.Cli { command as "COMMAND" }
-
-Encode is cli.Cli {
-  input as "RECORDING",
-  output as "CODED",
-  rate as "--rate HZ",
-  scale as "--scale VOLTS",
-  error as "--error VOLTS"
-}
-
-Decode is cli.Cli {
-  input as "CODED", output as "RECORDING", from as "--from TIME", to as "--to TIME"
-}
-
-Moments is cli.Cli { input as "CODED" }
-
-Events is cli.Cli {
-  input as "CODED",
-  volts as "--volts VOLTS",
-  hz as "--hz HZ",
-  low as "--low VOLTS",
-  high as "--high VOLTS",
-  slow as "--slow HZ",
-  fast as "--fast HZ",
-  margin as "--margin VOLTS",
-  from as "--from TIME",
-  to as "--to TIME"
-}
-
-Demo is cli.Cli { output as "--out RECORDING" }
+import ./settings { Settings, tolerance_for }
 
 // Files are only written by these two saves, which replace one whole or not at all.
 claim never uses files except [files.read, io.save_with, io.save_or_print]
@@ -124,7 +30,7 @@ fn main() -> u8 {
     }
   }
 
-  options = cli.read<Options>("threephase") catch e { return cli.report(reworded(e)) }
+  options = cli.read<Options>("threephase") catch e { return cli.report(figure_errors.reworded(e)) }
   if not options.command.saves_a_file() { return run_and_report(options.command) }
 
   // A save that's canceled removes its unfinished file, which may have gigabytes.
@@ -132,29 +38,6 @@ fn main() -> u8 {
     sockets.until_signal([:int, :term, :hup], 5s, () => run_and_report(options.command))
   if received is some(signal) { Signals.exit_with_signal(signal) }
   exit_code
-}
-
-// The library blames the decimal places for any figure that it can't read, even a huge one.
-fn reworded(take error: cli.Error) -> cli.Error {
-  position = error.position else return error
-  args = Env.args()
-  figure = "{args[position]}".trim_prefix("{error.name.unquoted()}=")
-  if not "{error}".contains("decimal places") or not is_beyond_volts(figure) { return error }
-
-  if figure.starts_with("-") {
-    cli.invalid("threephase", "{error.name}: can't be negative")
-  } else {
-    cli.invalid("threephase", "{error.name} is too large")
-  }
-}
-
-fn Command.saves_a_file(self) -> Bool {
-  match self {
-    :encode(_) => true
-    :decode(options) => options.output.path() is not none
-    :moments(_) | :events(_) => false
-    :demo(options) => options.output.path() is not none
-  }
 }
 
 fn run_and_report(command: Command) -> u8 {
@@ -239,13 +122,12 @@ fn list_events(options: Events) {
 
   check_stdout_apart(options.input.path())
   var file = FileReader(io.reader_or_stdin(options.input.path()))
-  Events { volts, hz, low, high, slow, fast, margin, from, to, .. } = options
-  supply = Supply { volts, hz, low, high, slow, fast, margin }
+  Events { supply, from, to, .. } = options
   findings = decoding.find_events(edit file, Span { from, to }, supply)
 
   // The engineer mustn't think that this file was judged like the others.
   used = supply.margin_for(file.settings)
-  if margin is some(given) and given != used {
+  if supply.margin is some(given) and given != used {
     error = used.text().without_trailing_zeros()
     io.print_error("threephase: --margin is under the file's error, so {error} V was used")
   }

@@ -3,12 +3,6 @@
 pub type Volts = Decimal(12)
 pub type VoltageError = Volts where it >= 0, "can't be negative"
 
-// Whether this is a number that's at or past the end of the range of Volts, on either side of zero.
-pub fn is_beyond_volts(text: Str) -> Bool {
-  number = text.parse_float() catch e { return e == :too_large }
-  number.abs() >= F64(Volts.units(Int.max_value()))
-}
-
 // The volts in one count. The largest lets a logger measure three million volts.
 pub type Scale = Volts where 0 < it <= 100
 

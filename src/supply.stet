@@ -1,4 +1,5 @@
 // What the supply is meant to be, and the limits that it has to keep to.
+import cli
 import ./settings { Settings, VoltageError, Volts }
 
 // Volts or hertz, as the user writes them. Both have the same places.
@@ -11,15 +12,25 @@ pub const fine_per_whole = 100_000_000_000_000
 
 pub fn fine(figure: Figure, percent: u8 = 100) -> Fine { i128(figure.units) * percent }
 
-// A limit that's left out is a percentage of `volts` or `hz`.
+// These are options of `events`, and the comments beside them are its help.
 pub data Supply {
-  volts: Positive,
-  hz: Positive,
-  low: Positive? = none,
-  high: Positive? = none,
-  slow: Positive? = none,
-  fast: Positive? = none,
-  margin: VoltageError? = none,
+  volts: Positive,               // the RMS voltage that each wire should have
+  hz: Positive,                  // the speed that the generator should have
+  low: Positive? = none,         // a dip is under this, or else under 90% of --volts
+  high: Positive? = none,        // a swell is over this, or else over 110% of --volts
+  slow: Positive? = none,        // a slow second is under this, or else under 95% of --hz
+  fast: Positive? = none,        // a fast second is over this, or else over 105% of --hz
+  margin: VoltageError? = none,  // judge readings by this, or by the file's error if that's larger
+}
+
+pub Supply is cli.Cli {
+  volts as "--volts VOLTS",
+  hz as "--hz HZ",
+  low as "--low VOLTS",
+  high as "--high VOLTS",
+  slow as "--slow HZ",
+  fast as "--fast HZ",
+  margin as "--margin VOLTS"
 }
 
 pub fn Supply.outage_limit(self) -> Fine { fine(@volts, 10) }
