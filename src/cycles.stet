@@ -5,6 +5,10 @@ import ./supply { Figure, Positive }
 
 pub data TooFewSamples {}
 
+pub TooFewSamples is Shown {
+  fn text(self) -> Text { "too few samples in a cycle" }
+}
+
 // A cycle has `rate / hz` frames, which is `nominal` once it's rounded. A wheel only sets a
 // reading's length if its speed is from `slowest` to `fastest`.
 pub type Cycles { rate: i128, hz: i128, nominal: i128, slowest: i128, fastest: i128 }

@@ -50,6 +50,10 @@ spec fn Span.has(self, frame: Int, rate: Int) -> Bool {
 // The span starts after the last frame of a recording this long.
 pub data PastTheEnd { length: Elapsed }
 
+pub PastTheEnd is Shown {
+  fn text(self) -> Text { "the recording ends at {@length}, so --from is too late" }
+}
+
 // Passes a span of the restored recording to `write`, a part at a time. It reads no further than it
 // needs to, so it can restore what comes before any damage.
 pub fn decode(edit file: FileReader, span: Span, format: Format, write: fn([u8]) fails io.Error) {

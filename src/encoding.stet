@@ -14,6 +14,15 @@ const batch_size = 64
 // A feeder that fails to start sends no bytes, and a WAV file's header would shift the wires.
 pub type BadRecording = empty | wav
 
+pub BadRecording is Shown {
+  fn text(self) -> Text {
+    match self {
+      :empty => "the recording is empty"
+      :wav => "the recording is a WAV file, but raw samples are needed"
+    }
+  }
+}
+
 const wav_mark_size = 12
 
 // Looks at the recording's first bytes, and leaves them to be read.

@@ -15,6 +15,7 @@
 // catches a segment that's missing, out of order or from another file.
 import crc { crc32 }
 import io
+import ./elapsed { Elapsed }
 import ./samples { Leftover, frame_bytes }
 import ./segment { FrameCount, Segment, framing_size, max_payload_size }
 import ./settings { Rate, Scale, Settings, Volts }
@@ -24,10 +25,25 @@ const header_size = 18
 const segment_header_size = 8
 const checksum_size = 4
 
-pub type Damage = cut_short | corrupt | extra_bytes
+pub table Damage | symptom: Str {
+  cut_short      | "is cut short"
+  corrupt        | "is damaged"
+  extra_bytes    | "has extra bytes"
+}
 
 // The first `good_frames` can still be restored from a damaged file.
 pub type BadFile = not_coded | bad_header | damaged(Damage, good_frames: Size, rate: Rate)
+
+pub BadFile is Shown {
+  fn text(self) -> Text {
+    match self {
+      :not_coded => "that isn't a coded recording"
+      :bad_header => "the coded file's header is damaged"
+      :damaged(damage, good_frames, rate) =>
+        "the coded file {damage.symptom} after {Elapsed.at_frame(good_frames, rate)}"
+    }
+  }
+}
 
 // Returns the parts of a file, which have to be asked for in order.
 pub type FileWriter { checksum: u32 = 0, pub readonly size: Size = 0 }

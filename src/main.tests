@@ -10,6 +10,7 @@ import ./file_format { FileWriter }
 import ./generator { Generator, Running }
 import ./samples
 import ./segment { Segment }
+import ./settings { Settings }
 
 const encode_it = "encode raw coded --rate 800 --scale 0.02 --error 1.01"
 

@@ -13,6 +13,17 @@ pub type Contents = coded | recording
 
 pub type BadOutput = is_the_input | exists | holds(Contents)
 
+pub BadOutput is Shown {
+  fn text(self) -> Text {
+    match self {
+      :is_the_input => "the output is the same file as the input"
+      :exists => "the output already exists; use --force to replace it"
+      :holds(:coded) => "the output is a coded file, so it won't be replaced"
+      :holds(:recording) => "the output isn't a coded file, so it won't be replaced"
+    }
+  }
+}
+
 // An output that has passed its first look. With no path, it's standard output.
 pub type Output { path: Path?, pub readonly contents: Contents, force: Bool }
 
