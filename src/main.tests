@@ -14,11 +14,14 @@ import ./settings { Settings }
 
 const encode_it = "encode raw coded --rate 800 --scale 0.02 --error 1.01"
 
+// Runs a test's commands on a machine that has no files.
+fn with_machine(scene: fn()) { scenarios.run(main, autostart: false, scene) }
+
 // Runs a test's commands on a machine that has a recording in the file `raw`.
 fn with_recording(frames: Size, scene: fn()) {
   var generator = Generator(800)
   raw = samples.to_bytes(generator.record(frames, _ => Running { fifth: 0.02, noise: 30.0 }))
-  scenarios.run(main, autostart: false, () => {
+  with_machine(() => {
     write_file("raw", raw)
     scene()
   })
@@ -55,7 +58,7 @@ test "an error of 0 restores the recording exactly, even from standard input" wi
 }
 
 test "a span can be restored as seconds and volts" with scenarios {
-  with_recording(0, () => {
+  with_machine(() => {
     write_file("raw", samples.to_bytes([1, 2, 3, 16_260, -1, 0, -32_768, 50, 7, 4, 5, 6]))
     expect run_command("encode raw coded --rate 800 --scale 0.02 --error 0").exit_code == 0
     expect run_command("decode coded - --csv --from 0.001 --to 0.003").stdout
@@ -80,7 +83,7 @@ test "both ends get the same list, and it points at the sag" with scenarios {
   var generator = Generator(800)
   sag = Running { peaks: [10_000.0, 16_260.0, 16_260.0] }
   raw = generator.record(3_200, time => if 3.32 < time < 3.5999 { sag } else { Running {} })
-  with_recording(0, () => {
+  with_machine(() => {
     write_file("raw", samples.to_bytes(raw))
     encoded = run_command("{encode_it} --top 1")
 
@@ -100,7 +103,7 @@ test "both ends get the same list, and it points at the sag" with scenarios {
 }
 
 test "a recording that a power cut ended is coded, with nothing dropped" with scenarios {
-  with_recording(0, () => {
+  with_machine(() => {
     write_file("cut.raw", "AABBCCDDEEFFGGHHI")
     write_file("cut.3pw", "")
     encoded = run_command("encode cut.raw cut.3pw --force --rate 2 --scale 1 --error 0 --top 0")
@@ -124,7 +127,7 @@ test "a recording that a power cut ended is coded, with nothing dropped" with sc
 }
 
 test "a recording of one byte is kept" with scenarios {
-  with_recording(0, () => {
+  with_machine(() => {
     write_file("raw", "A")
     expect run_command(encode_it).stdout == """
       Length:   0:00:00.000, 0 samples on each wire
@@ -184,7 +187,7 @@ test "a segment that makes no sense is refused, even if its checksum is right" w
   header = file.header(Settings { rate: 800, scale: 1, tolerance: 0 })
   nonsense = file.segment(Segment { frames: 64, payload: [1, 2, 3] })
   coded = header + nonsense + file.end([])
-  with_recording(0, () => {
+  with_machine(() => {
     expect run_command("decode - -", input: coded)
       == refusal("the coded file is damaged after 0:00:00.000")
   })
@@ -219,7 +222,7 @@ const keeps_other = "the output isn't a coded file, so it won't be replaced"
 const keeps_coded = "the output is a coded file, so it won't be replaced"
 
 test "a recording that's piped in isn't replaced by its coded form" with scenarios {
-  with_recording(0, () => {
+  with_machine(() => {
     write_file("v.raw", "AABBCCDDEEFF")
     expect run_command("encode - v.raw --force --rate 2 --scale 1 --error 0", input: "AABBCCDDEEFF")
       == refusal(keeps_other)
@@ -316,7 +319,7 @@ const is_empty = "the recording is empty"
 
 test "a feeder that fails doesn't wipe out the week" with scenarios {
   options = "--rate 2 --scale 1 --error 0 --top 0"
-  with_recording(0, () => {
+  with_machine(() => {
     write_file("week.raw", "RIFFAABBWAVX")
     expect run_command("encode week.raw week.3pw {options}").stdout == """
       Length:   0:00:01.000, 2 samples on each wire
@@ -335,7 +338,7 @@ const is_wav = "the recording is a WAV file, but raw samples are needed"
 test "a WAV file's header isn't taken for samples" with scenarios {
   rest = "sizeWAVEfmt 0123456789abcdefghijdatasizeAABBCCDDEEFF"
   options = "--rate 2 --scale 1 --error 0 --top 0"
-  with_recording(0, () => {
+  with_machine(() => {
     older = save_older_coded_file()
     expect run_command("encode - coded --force {options}", input: "RIFF{rest}") == refusal(is_wav)
     expect contents("coded") == older
@@ -416,7 +419,7 @@ test "a WAV file is refused, and all that's nearly one is kept" (
 test "a refusal about the output comes before one about the recording" with scenarios {
   options = "--rate 2 --scale 1 --error 0"
   raw = each("", "RIFFsizeWAVE")
-  with_recording(0, () => {
+  with_machine(() => {
     write_file("raw", raw)
     write_file("notes", "not coded")
     expect run_command("encode raw raw {options} --force")
@@ -477,7 +480,7 @@ test "a file of version 1 still restores to the same samples" with scenarios {
     "kzfxareWwamOQK3xGXo1v+m0en69KSS+2ZVXCwkodjtTXXU3BV/My+GRVblSl7+Z6sRumEUcLOCNjpSz",
     "c2ZagpADvx8nbVC9gqQFSc2AAAAAa4NuWwAAAAAAAAAAGwNgLA==",
   ]
-  with_recording(0, () => {
+  with_machine(() => {
     write_file("coded", codec.from_base64(lines.join("")) else panic("that's base64"))
     expect run_command("decode coded restored") == CommandResult {}
     expect crc.crc32(0, contents("restored")) == 0x82d2d2dd
@@ -490,7 +493,7 @@ fn empty_coded_file() -> List<u8> {
 }
 
 test "an empty coded file still restores" with scenarios {
-  with_recording(0, () => {
+  with_machine(() => {
     write_file("coded", empty_coded_file())
     expect run_command("decode coded restored") == CommandResult {}
     expect contents("restored").is_empty()
@@ -514,7 +517,7 @@ fn with_events(scene: fn()) {
     ("ZZZZZZ", 6),
     ("x", 1),
   ]
-  with_recording(0, () => {
+  with_machine(() => {
     write_file("s.raw", runs.map(((part, times)) => part.repeat(times)).join(""))
     expect run_command("encode s.raw s.3pw --rate 8 --scale 0.01 --error 2 --top 0").stdout == """
       Length:   0:00:07.500, 60 samples on each wire
@@ -635,7 +638,7 @@ test "a damaged file lists no events, but the time that it gives can be asked fo
 fn with_near_misses(scene: fn()) {
   usual = "<Z<Z<Z"
   misses = ["@Q<Z<Z", "<Z(P<Z", "<Z<ZLO", "pb<Z<Z", "<Z:R<Z"].map(frame => frame.repeat(4))
-  with_recording(0, () => {
+  with_machine(() => {
     write_file("m.raw", usual.repeat(4) + misses.join(usual.repeat(12)) + usual.repeat(4))
     expect run_command("encode m.raw m.3pw --rate 8 --scale 0.01 --error 0 --top 0").stdout == """
       Length:   0:00:09.500, 76 samples on each wire
@@ -717,13 +720,6 @@ fn bad_option(message: Str) -> CommandResult {
   CommandResult { exit_code: 2, stderr: "threephase: {message} (see --help)\n" }
 }
 
-test "a margin of ten million is called too large" with scenarios {
-  with_events(() => {
-    expect run_command("{list_events_in_it} --margin 10000000")
-      == bad_option("--margin is too large")
-  })
-}
-
 const for_its_places = " has to be a number with at most 12 decimal places"
 
 test "every figure that can't be read is refused for its real fault" with scenarios {
@@ -736,6 +732,7 @@ test "every figure that can't be read is refused for its real fault" with scenar
   with_recording(1, () => {
     for (figure, fault) in [
       ("9223372.036854775808", " is too large"),
+      ("10000000", " is too large"),
       ("10000000.5", " is too large"),
       ("123456789012345678901234567890123456789012345", " is too large"),
       ("1e999", " is too large"),
