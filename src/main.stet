@@ -10,7 +10,7 @@ import ./options { Command, Options }
 // Files are only written by these two saves, which replace one whole or not at all.
 claim never uses files except [files.read, io.save_with, io.save_or_print]
 
-fn main() -> u8 {
+pub fn main() -> u8 {
   // Nothing can fail once a file has been replaced.
   claim if result != 0 {
     io.save_with never returned _ and io.save_or_print never returned _
