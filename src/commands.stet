@@ -1,12 +1,13 @@
 // What each command reads, writes and prints.
 import io
-import ./decoding { Format, Span }
+import ./decoding { Format }
 import ./demo
 import ./encoding
 import ./file_format { FileReader }
 import ./options { Command, Decode, Demo, Encode, Events, Moments }
 import ./replacing { Output, check_stdout_apart, first_look }
 import ./settings { Settings, tolerance_for }
+import ./span { Span }
 
 pub fn run(command: Command) {
   // Reading and printing can take hours, so a run looks at its output's name again after both.
@@ -50,9 +51,13 @@ fn encode(options: Encode) {
 }
 
 fn decode(options: Decode) {
+  claim before decoding.decode(coded, asked_for, _, _) {
+    asked_for.is_between(options.from, options.to, coded.settings.rate)
+  }
+
   output = first_look(options.input.path(), options.output.path(), :recording, options.force)
   var file = FileReader(io.reader_or_stdin(options.input.path()))
-  span = Span { from: options.from, to: options.to }
+  span = Span.between(options.from, options.to, file.settings.rate)
   format: Format = if options.csv { :csv } else { :raw }
   output.save_recording(write => decoding.decode(edit file, span, format, write))
 }
@@ -64,17 +69,21 @@ fn list_moments(options: Moments) {
 }
 
 fn list_events(options: Events) {
+  claim before decoding.find_events(coded, asked_for, _) {
+    asked_for.is_between(options.from, options.to, coded.settings.rate)
+  }
+
   // A file that's refused prints nothing.
   claim before io.write_stdout(_) { decoding.find_events returned _ }
 
   check_stdout_apart(options.input.path())
   var file = FileReader(io.reader_or_stdin(options.input.path()))
-  Events { supply, from, to, .. } = options
-  findings = decoding.find_events(edit file, Span { from, to }, supply)
+  span = Span.between(options.from, options.to, file.settings.rate)
+  findings = decoding.find_events(edit file, span, options.supply)
 
   // The engineer mustn't think that this file was judged like the others.
-  used = supply.margin_for(file.settings)
-  if supply.margin is some(given) and given != used {
+  used = options.supply.margin_for(file.settings)
+  if options.supply.margin is some(given) and given != used {
     error = used.text().without_trailing_zeros()
     io.print_error("threephase: --margin is under the file's error, so {error} V was used")
   }

@@ -10,16 +10,14 @@ import ./range_coder { Malformed }
 import ./report { Report }
 import ./samples { spells, wire_count }
 import ./segment { Decoded, Segment }
-import ./settings { Rate, Settings }
+import ./settings { Settings }
+import ./span { Span, endless, whole_recording }
 import ./supply { Supply }
 import ./tachometer { Tachometer }
 import ./voltmeter { Readings, Voltmeter }
 
 // This many segments are decoded at once.
 const batch_size = 8
-
-// More frames than any recording has.
-const endless = 1 << 56
 
 // A segment, and the frame of the recording that it starts at.
 type Placed { segment: Segment, start: Size }
@@ -28,24 +26,6 @@ spec fn Placed.end(self) -> Int { @start + @segment.frames }
 
 // CSV has the time and the three voltages of a frame on each line.
 pub type Format = raw | csv
-
-// The frames from one time up to another. Either end may be left open.
-pub data Span { from: Elapsed? = none, to: Elapsed? = none }
-
-fn Span.is_whole(self) -> Bool { @from is none and @to is none }
-
-// Returns the span's first frame, and the one after its last.
-fn Span.frames(self, rate: Rate) -> (Size, Size) {
-  claim every frame in 0..endless { (result.0 <= frame < result.1) == @has(frame, rate) }
-
-  first = if @from is some(from) { from.frames(rate) else endless } else { 0 }
-  (first, @to?.frames(rate) else endless)
-}
-
-spec fn Span.has(self, frame: Int, rate: Int) -> Bool {
-  has_begun = if @from is some(from) { not from.is_after(frame, rate) } else { true }
-  has_begun and if @to is some(to) { to.is_after(frame, rate) } else { true }
-}
 
 // The span starts after the last frame of a recording this long.
 pub data PastTheEnd { length: Elapsed }
@@ -59,34 +39,31 @@ pub PastTheEnd is Shown {
 pub fn decode(edit file: FileReader, span: Span, format: Format, write: fn([u8]) fails io.Error) {
   // A file that was cut short within the span never passes for a whole one.
   claim if succeeds and not file.has_ended {
-    every frame in file.frames..endless { not span.has(frame, old file.settings.rate) }
+    every frame in file.frames..endless { not span.has(frame) }
   }
 
   settings = file.settings
-  (first, end) = span.frames(settings.rate)
-
   if format == :csv { write("seconds,a,b,c\n") }
-  while next_batch(edit file, first, end) is some(batch) {
-    parts = parallel.map(batch, placed => placed.restore(first, end, format, settings))
+  while next_batch(edit file, span) is some(batch) {
+    parts = parallel.map(batch, placed => placed.restore(span, format, settings))
     for part in parts { write(part) }
   }
 
-  check_reached(file, first, end)
-  if format == :raw and span.is_whole() { write(file.leftover) }
+  check_reached(file, span)
+  if format == :raw and span.is_whole { write(file.leftover) }
 }
 
 // Finds where the supply left its limits in a span. It reads just what `decode` would.
 pub fn find_events(edit file: FileReader, span: Span, supply: Supply) -> Findings {
   // A file that was cut short within the span never passes for a healthy one.
   claim if succeeds and not file.has_ended {
-    every frame in file.frames..endless { not span.has(frame, old file.settings.rate) }
+    every frame in file.frames..endless { not span.has(frame) }
   }
 
   settings = file.settings
-  (first, end) = span.frames(settings.rate)
-  volts = Voltmeter(supply, settings, first, end)
-  var readings = Readings(settings.rate), speeds = Tachometer(supply, settings.rate, first, end)
-  while next_batch(edit file, first, end) is some(batch) {
+  volts = Voltmeter(supply, settings, span)
+  var readings = Readings(settings.rate), speeds = Tachometer(supply, settings.rate, span)
+  while next_batch(edit file, span) is some(batch) {
     parts = parallel.map(batch, placed => {
       decoded = placed.decode(settings)
       own = volts.read(decoded, placed.start)
@@ -99,20 +76,20 @@ pub fn find_events(edit file: FileReader, span: Span, supply: Supply) -> Finding
     }
   }
 
-  check_reached(file, first, end)
+  check_reached(file, span)
   var timeline = copy readings.timeline
   timeline.append(speeds.timeline)
   Findings {
     settings,
-    frames: min(file.frames, end) - first,
+    frames: min(file.frames, span.end) - span.first,
     frames_with_a_speed: speeds.seconds_with_a_speed * settings.rate,
     events: timeline.finish(),
   }
 }
 
 // This comes once there are no more batches.
-fn check_reached(file: FileReader, first: Size, end: Size) {
-  if first > 0 and file.frames <= first and file.frames < end {
+fn check_reached(file: FileReader, span: Span) {
+  if span.first > 0 and file.frames <= span.first and file.frames < span.end {
     fail PastTheEnd { length: Elapsed.at_frame(file.frames, file.settings.rate) }
   }
 }
@@ -121,7 +98,7 @@ fn check_reached(file: FileReader, first: Size, end: Size) {
 pub fn survey(edit file: FileReader, moment_count: Size) -> Report {
   settings = file.settings
   var ledger = Ledger(settings.rate, moment_count)
-  while next_batch(edit file, 0, endless) is some(batch) {
+  while next_batch(edit file, whole_recording) is some(batch) {
     for log in parallel.map(batch, placed => placed.decode(settings).log) {
       for block in log { ledger.add(block) }
     }
@@ -130,30 +107,30 @@ pub fn survey(edit file: FileReader, moment_count: Size) -> Report {
   Report { settings, coded_bytes: file.bytes_read(), leftover_bytes: file.leftover.size, ledger }
 }
 
-// Returns the next segments that have any frames from `first` up to `end`.
-fn next_batch(edit file: FileReader, first: Size, end: Size) -> List<Placed>? {
+// Returns the next segments that have any of the span's frames.
+fn next_batch(edit file: FileReader, span: Span) -> List<Placed>? {
   // A batch takes up where the last one left off, and has no gaps.
   claim if succeeds and result is some(batch) {
     batch.size > 0
-      and old file.frames <= batch[0].start <= max(old file.frames, first)
+      and old file.frames <= batch[0].start <= max(old file.frames, span.first)
       and batch[batch.size - 1].end() == file.frames
       and every i in 1..batch.size { batch[i].start == batch[i - 1].end() }
   }
 
   // The batches only stop at the end of the span, or at the file's proper end.
   claim if succeeds and result is none {
-    (file.frames >= end or file.has_ended) and file.frames <= max(old file.frames, first)
+    (file.frames >= span.end or file.has_ended) and file.frames <= max(old file.frames, span.first)
   }
 
   var batch = List<Placed>()
-  while batch.size < batch_size and file.frames < end {
+  while batch.size < batch_size and file.frames < span.end {
     invariant if batch.size > 0 {
-      batch[batch.size - 1].end() == file.frames and file.frames > first
+      batch[batch.size - 1].end() == file.frames and file.frames > span.first
     }
 
     start = file.frames
     next = file.next() else break
-    if file.frames > first { batch.push(Placed { segment: next, start }) }
+    if file.frames > span.first { batch.push(Placed { segment: next, start }) }
   }
 
   if batch.is_empty() { none } else { batch }
@@ -165,18 +142,19 @@ fn Placed.decode(self, settings: Settings) -> Decoded {
   }
 }
 
-fn Placed.restore(self, first: Size, end: Size, format: Format, settings: Settings) -> List<u8> {
+fn Placed.restore(self, span: Span, format: Format, settings: Settings) -> List<u8> {
   // It gives the frames that are both in the segment and in the span.
-  spec low = max(first, @start) - @start
-  spec high = min(end, @end()) - @start
+  spec low = max(span.first, @start) - @start
+  spec high = min(span.end, @end()) - @start
   claim if succeeds and format == :raw {
     0 <= low <= high
       and spells(result, segment.decode(@segment, settings).samples[3 * low..3 * high])
   }
 
   decoded = @decode(settings)
-  skipped = max(first - @start, 0)
-  wanted = decoded.samples[skipped * wire_count..min(end - @start, @segment.frames) * wire_count]
+  skipped = max(span.first - @start, 0)
+  stop = min(span.end - @start, @segment.frames)
+  wanted = decoded.samples[skipped * wire_count..stop * wire_count]
   match format {
     :raw => samples.to_bytes(wanted)
     :csv => csv_lines(wanted, @start + skipped, settings).into_bytes()
@@ -184,8 +162,8 @@ fn Placed.restore(self, first: Size, end: Size, format: Format, settings: Settin
 }
 
 // Voltages are printed exactly, since rounding them could take one past the chosen error.
-fn csv_lines(restored: [i16], first: Size, settings: Settings) -> Text {
-  var lines = "", frame = first
+fn csv_lines(restored: [i16], start: Size, settings: Settings) -> Text {
+  var lines = "", frame = start
   for counts in restored.chunks(wire_count) {
     nanoseconds = frame % settings.rate * 1_000_000_000 / settings.rate
     lines.add("{frame / settings.rate}.{nanoseconds.zero_pad(9)}")

@@ -227,11 +227,8 @@ test "the events match a plain model" (
   length = restored.speeds.size
   for (first, stop) in [(0, length), (Int(from), length - short_by)] {
     if first > 0 and first >= stop or stop < 0 { continue }
-    span = Span {
-      from: Elapsed { milliseconds: 8 * first },
-      to: Elapsed { milliseconds: 8 * stop },
-    }
-
+    (begins, ends) = (Elapsed { milliseconds: 8 * first }, Elapsed { milliseconds: 8 * stop })
+    span = Span.between(begins, ends, rate)
     for given in [none, some(quarters)] {
       found = found_in(span, hz, given)
       margin = if given is none or quarters < 4 * error { F64(error) } else { F64(quarters) / 4.0 }
@@ -251,7 +248,7 @@ test "coding hides no harm, and a sure event really happened" (
 ) {
   original = record(parts)
   windows = code(original, error, segment_frames: 150).windows(hz)
-  listed = found_in(Span {}, hz, each(none, some(0), some(quarters))).events
+  listed = found_in(whole_recording, hz, each(none, some(0), some(quarters))).events
   var confirmed = List.filled(listed.size, false)
   for (start, end) in windows {
     truth = rms_of(original, start, end)
@@ -282,7 +279,7 @@ test "the margin never changes a slow or fast event" (
   quarters: Quarters,
 ) {
   _ = code(record(parts), error, segment_frames: 150)
-  (usual, found) = (found_in(Span {}, hz, none), found_in(Span {}, hz, quarters))
+  (usual, found) = (found_in(whole_recording, hz, none), found_in(whole_recording, hz, quarters))
   expect found.events.filter(event => event.kind is :slow | :fast)
     == usual.events.filter(event => event.kind is :slow | :fast)
 }

@@ -1,8 +1,9 @@
 import system { FakeDisk }
-import ./decoding { Format, Span }
+import ./decoding { Format }
 import ./elapsed { Elapsed }
 import ./file_format { BadFile, FileReader }
 import ./generator { Generator, Running }
+import ./span { Span, whole_recording }
 
 with Fs, Disk, FileInfo, FileControl = FakeDisk.new()
 
@@ -22,6 +23,8 @@ fn code(raw: [u8], settings: Settings, segment_frames: FrameCount) -> Report {
   report
 }
 
+fn ms(milliseconds: Size) -> Elapsed { Elapsed { milliseconds } }
+
 fn restore(span: Span, format: Format = :raw) -> List<u8> {
   var file = FileReader(io.reader("coded")), restored = List<u8>()
   decoding.decode(edit file, span, format, part => restored.extend(part))
@@ -36,14 +39,14 @@ fn round_trip(raw: [u8], span: Span) -> List<u8> {
 
 test "frames keep their number and order across the edges of segments and batches" {
   raw = counting(each(0, 1, 2, 3, 15, 16, 17, 127, 128, 129, 257))
-  expect round_trip(raw, Span {}) == raw
+  expect round_trip(raw, whole_recording) == raw
 }
 
 // The bytes after the last whole frame come back as they were, and change nothing else.
 fn expect_leftover_kept(raw: [u8], settings: Settings, segment_frames: FrameCount) {
   leftover = raw.last_items(raw.size % 6)
   without = code(raw[..raw.size - leftover.size], settings, segment_frames)
-  (frames, lines) = (restore(Span {}), restore(Span {}, :csv))
+  (frames, lines) = (restore(whole_recording), restore(whole_recording, :csv))
 
   report = code(raw, settings, segment_frames)
   expect Fs.files["coded"].size == without.coded_bytes + leftover.size
@@ -53,11 +56,11 @@ fn expect_leftover_kept(raw: [u8], settings: Settings, segment_frames: FrameCoun
   expect decoding.survey(edit file, all_moments).text() == report.text()
   expect report.text().contains(" bytes, from {raw.size.with_commas()}\n")
 
-  restored = restore(Span {})
+  restored = restore(whole_recording)
   expect restored.size == raw.size and restored == concat([frames, leftover])
-  expect restore(Span {}, :csv) == lines
-  expect restore(Span { from: Elapsed { milliseconds: 0 } }) == frames
-  expect restore(Span { to: Elapsed { milliseconds: 1_000_000 } }) == frames
+  expect restore(whole_recording, :csv) == lines
+  expect restore(Span.between(ms(0), none, settings.rate)) == frames
+  expect restore(Span.between(none, ms(1_000_000), settings.rate)) == frames
 }
 
 type FewFrames = Int where 1 <= it <= 8
@@ -80,7 +83,7 @@ test "a span is that part of the whole, wherever its ends fall" {
   raw = counting(21)
   from = each(0, 1, 2, 3, 19, 20)
   to = from + each(1, 2, 3, 17, 30)
-  span = Span { from: Elapsed { milliseconds: from }, to: Elapsed { milliseconds: to } }
+  span = Span.between(ms(from), ms(to), exact.rate)
   expect round_trip(raw, span) == raw[6 * from..6 * min(to, 21)]
 }
 
@@ -90,7 +93,7 @@ test "a recording that ends just after a segment does isn't taken for a lost loc
   report =
     code(samples.to_bytes(original), Settings { ..exact, tolerance: 100 }, segment_frames: 256)
   expect (report.ledger.losses, report.ledger.direct_frames) == (0, 0)
-  expect samples.is_within(samples.from_bytes(restore(Span {})), original, 100)
+  expect samples.is_within(samples.from_bytes(restore(whole_recording)), original, 100)
 }
 
 // At this rate the blocks are over three seconds apart, so none is left out for a costlier
@@ -121,7 +124,7 @@ test "a run of direct coding is charged in full, and takes one row across its se
 
 test "a span's lines have the right times, when it starts and ends between frames" {
   _ = code(counting(7), Settings { ..exact, rate: 3 }, segment_frames: 2)
-  span = Span { from: Elapsed { milliseconds: 667 }, to: Elapsed { milliseconds: 1_667 } }
+  span = Span.between(ms(667), ms(1_667), rate: 3)
   expect restore(span, :csv).utf8() == """
     seconds,a,b,c
     1.000000000,9,10,11
@@ -141,9 +144,9 @@ test "damage in any segment is refused, and the time that it's reported at can b
   Fs.files["coded"][file.bytes_read() + 9] ^= 1
 
   good = 5 * sound_segments
-  expect restore(Span {}) fails BadFile(:damaged(:corrupt, good, 3_200))
+  expect restore(whole_recording) fails BadFile(:damaged(:corrupt, good, 3_200))
 
   // The time is rounded down to a millisecond, which has at most four frames.
-  restored = restore(Span { to: Elapsed.at_frame(good, 3_200) })
+  restored = restore(Span.between(none, Elapsed.at_frame(good, 3_200), 3_200))
   expect raw.starts_with(restored) and good - 4 < restored.size / 6 <= good
 }

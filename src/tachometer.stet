@@ -5,18 +5,18 @@ import ./model { Glance }
 import ./rms { Mean }
 import ./segment { BlockLog }
 import ./settings { Rate }
+import ./span { Span }
 import ./supply { Fine, Supply, fine_per_whole }
 
 // How far the wheel has turned in the second that begins at frame `start`, in the frames of it that
 // were tracked. Once that's all of them, the number of turns is its speed in hertz.
 type TurnCount { start: Size, tracked: Size = 0, turned: i128 = 0 }
 
-// Only seconds that are wholly in the frames from `first` up to `end` count. In a second, the wheel
-// should turn by an angle from `least` to `most`.
+// Only seconds that are wholly in the span count. In a second, the wheel should turn by an angle
+// from `least` to `most`.
 pub type Tachometer {
   rate: Rate,
-  first: Size,
-  end: Size,
+  span: Span,
   least: i128,
   most: i128,
   current: TurnCount = TurnCount { start: 0 },
@@ -24,17 +24,17 @@ pub type Tachometer {
   pub readonly timeline: Timeline,
 }
 
-pub fn Tachometer.new(supply: Supply, rate: Rate, first: Size, end: Size) -> Tachometer {
+pub fn Tachometer.new(supply: Supply, rate: Rate, span: Span) -> Tachometer {
   least = angle_in_a_second(supply.slow_limit(), :ceiling)
   most = angle_in_a_second(supply.fast_limit(), :floor)
-  Tachometer { rate, first, end, least, most, timeline: Timeline(rate) }
+  Tachometer { rate, span, least, most, timeline: Timeline(rate) }
 }
 
 // The margin has no part in judging speeds.
-pub proof fn speeds_ignore_the_margin(supply: Supply, rate: Rate, first: Size, end: Size) {
+pub proof fn speeds_ignore_the_margin(supply: Supply, rate: Rate, span: Span) {
   claim identical(
-    Tachometer(supply, rate, first, end),
-    Tachometer(Supply { ..supply, margin: none }, rate, first, end),
+    Tachometer(supply, rate, span),
+    Tachometer(Supply { ..supply, margin: none }, rate, span),
   )
 }
 
@@ -42,9 +42,9 @@ fn angle_in_a_second(hertz: Fine, rounding: Round) -> i128 {
   hertz.mul_div(whole_turn, fine_per_whole, rounding) else panic("a limit is under 2^24 Hz")
 }
 
-// Adds the next segment's blocks, which begin at frame `first`.
-pub fn Tachometer.add(edit self, log: [BlockLog], first: Size) {
-  var start = first
+// Adds the next segment's blocks.
+pub fn Tachometer.add(edit self, log: [BlockLog], segment_start: Size) {
+  var start = segment_start
   for block in log {
     if block.wheel is some(wheel) { @add_tracked(wheel, start, block.frames) }
     start += block.frames
@@ -52,8 +52,8 @@ pub fn Tachometer.add(edit self, log: [BlockLog], first: Size) {
 }
 
 fn Tachometer.add_tracked(edit self, wheel: Glance, start: Size, frames: Size) {
-  stop = min(start + frames, @end)
-  var frame = max(start, @first)
+  stop = min(start + frames, @span.end)
+  var frame = max(start, @span.first)
   while frame < stop {
     if frame - @current.start >= @rate { @current = TurnCount { start: frame - frame % @rate } }
     next = min(@current.start + @rate, stop)

@@ -1,4 +1,5 @@
 import ./changes { Changes }
+import ./span { whole_recording }
 
 // A second has two blocks. Every speed in these tests is then a whole Angle.
 const rate = 128
@@ -15,12 +16,8 @@ fn block(hertz: Fine?, nudge: Int = 0) -> BlockLog {
 fn at(hertz: supply.Figure, nudge: Int = 0) -> BlockLog { block(supply.fine(hertz), nudge) }
 
 // Returns how many seconds had a speed, and each event's kind, start, end and worst tenths.
-fn measured(
-  log: [BlockLog],
-  first: Size = 0,
-  end: Size = 9_999,
-) -> (Int, List<(Kind, Int, Int, Int)>) {
-  var meter = Tachometer(usual, rate, first, end)
+fn measured(log: [BlockLog], span: Span = whole_recording) -> (Int, List<(Kind, Int, Int, Int)>) {
+  var meter = Tachometer(usual, rate, span)
   for i in 0..log.size { meter.add(log[i..i + 1], 64 * i) }
   found = meter.timeline.finish()
   (
@@ -44,8 +41,8 @@ test "only whole seconds that are tracked throughout, and are in the span, have 
   expect measured([block(none), at(40), at(40), block(none), at(40)]) == (0, [])
 
   slow = List.filled(8, at(40))
-  expect measured(slow, first: 128, end: 384) == (2, [(:slow, 128, 384, 400)])
-  expect measured(slow, first: 1, end: 383) == (1, [(:slow, 128, 256, 400)])
+  expect measured(slow, Span { first: 128, end: 384 }) == (2, [(:slow, 128, 384, 400)])
+  expect measured(slow, Span { first: 1, end: 383 }) == (1, [(:slow, 128, 256, 400)])
 }
 
 test "slow seconds join only if they're next to each other" {

@@ -8,6 +8,7 @@ import ./rms { Level, Mean, MeanSquare, is_over, is_under }
 import ./samples { is_faithful, wire_count }
 import ./segment { Decoded, block_bits_for, max_frames }
 import ./settings { Rate, Scale, Settings }
+import ./span { Span }
 import ./supply { Fine, Supply, fine }
 
 // A restored RMS is within the margin of the original's. So the original may have passed a limit if
@@ -31,10 +32,10 @@ type Reading { start: Size, end: Size, sums: [i128; wire_count] = [0; wire_count
 
 fn Reading.squares(self, sum: i128) -> MeanSquare { Mean { sum, count: @end - @start } }
 
-// Adds the samples that are in the reading, from some that begin at frame `first`.
-fn Reading.add(edit self, samples: [i16], first: Size) {
-  from = max(@start - first, 0) * wire_count
-  to = min(@end - first, samples.size / wire_count) * wire_count
+// Adds those of a segment's samples that are in the reading.
+fn Reading.add(edit self, samples: [i16], segment_start: Size) {
+  from = max(@start - segment_start, 0) * wire_count
+  to = min(@end - segment_start, samples.size / wire_count) * wire_count
   for wire, sum in sums_of_squares(samples[from..to]) { @sums[wire] += sum }
 }
 
@@ -127,11 +128,10 @@ pub type Readings { pub readonly timeline: Timeline, unfinished: List<Reading> =
 
 pub fn Readings.new(rate: Rate) -> Readings { Readings { timeline: Timeline(rate) } }
 
-// Only readings that are wholly in the frames from `first` up to `end` are taken.
+// Only readings that are wholly in the span are taken.
 pub type Voltmeter {
   rate: Rate,
-  first: Size,
-  end: Size,
+  span: Span,
   cycles: Cycles,
   outage: Limit,
   dip: Limit,
@@ -139,14 +139,13 @@ pub type Voltmeter {
 }
   claim @outage.kind == :outage and @dip.kind == :dip and @swell.kind == :swell
 
-pub fn Voltmeter.new(supply: Supply, settings: Settings, first: Size, end: Size) -> Voltmeter {
+pub fn Voltmeter.new(supply: Supply, settings: Settings, span: Span) -> Voltmeter {
   claim if succeeds { result.is_for(supply, settings) }
 
   margin = fine(supply.margin_for(settings))
   Voltmeter {
     rate: settings.rate,
-    first,
-    end,
+    span,
     cycles: Cycles(settings.rate, supply.hz),
     outage: Limit(:outage, supply.outage_limit(), margin, settings.scale),
     dip: Limit(:dip, supply.low_limit(), margin, settings.scale),
@@ -154,18 +153,19 @@ pub fn Voltmeter.new(supply: Supply, settings: Settings, first: Size, end: Size)
   }
 }
 
-// Takes the readings that start in a segment, which begins at frame `first`. It needs nothing from
-// the other segments, so all cores can do this at once.
-pub fn Voltmeter.read(self, segment: Decoded, first: Size) -> Readings {
+// Takes the readings that start in a segment. It needs nothing from the other segments, so all
+// cores can do this at once.
+pub fn Voltmeter.read(self, segment: Decoded, segment_start: Size) -> Readings {
   block_bits = block_bits_for(@rate)
-  stop = min(first + segment.samples.size / wire_count, @end)
+  stop = min(segment_start + segment.samples.size / wire_count, @span.end)
   var readings = Readings(@rate)
-  for number in @cycles.first_from(max(first, @first))..@cycles.first_from(stop) {
+  for number in @cycles.first_from(max(segment_start, @span.first))..@cycles.first_from(stop) {
     start = Size(@cycles.start_of(number))
-    wheel = segment.log[(start - first) >> block_bits].wheel
-    end = start + @cycles.length(wheel?.speed_after((start - first) & ((1 << block_bits) - 1)))
-    if end <= @end {
-      @feed(edit readings, Reading { start, end: Size(end) }, segment, first)
+    offset = start - segment_start
+    wheel = segment.log[offset >> block_bits].wheel
+    end = start + @cycles.length(wheel?.speed_after(offset & ((1 << block_bits) - 1)))
+    if end <= @span.end {
+      @feed(edit readings, Reading { start, end: Size(end) }, segment, segment_start)
     }
   }
 
@@ -173,8 +173,17 @@ pub fn Voltmeter.read(self, segment: Decoded, first: Size) -> Readings {
 }
 
 // Carries the readings so far on through the next segment, and then adds that segment's own.
-pub fn Voltmeter.join(self, edit so_far: Readings, segment: Decoded, first: Size, own: Readings) {
-  for reading in replace(edit so_far.unfinished, []) { @feed(edit so_far, reading, segment, first) }
+pub fn Voltmeter.join(
+  self,
+  edit so_far: Readings,
+  segment: Decoded,
+  segment_start: Size,
+  own: Readings,
+) {
+  for reading in replace(edit so_far.unfinished, []) {
+    @feed(edit so_far, reading, segment, segment_start)
+  }
+
   so_far.timeline.append(own.timeline)
   so_far.unfinished.extend(own.unfinished)
 }
@@ -184,10 +193,10 @@ inline fn Voltmeter.feed(
   edit readings: Readings,
   take reading: Reading,
   segment: Decoded,
-  first: Size,
+  segment_start: Size,
 ) {
-  reading.add(segment.samples, first)
-  if reading.end - first > segment.samples.size / wire_count {
+  reading.add(segment.samples, segment_start)
+  if reading.end - segment_start > segment.samples.size / wire_count {
     readings.unfinished.push(reading)
     return
   }

@@ -3,6 +3,7 @@ import ./settings
 import ./angles { quarter_turn }
 import ./changes { Changes }
 import ./segment { BlockLog }
+import ./span { whole_recording }
 
 // A count is a volt, and the error is 2 V. A cycle has 8 frames, and a block has 64.
 const in_volts = Settings { rate: 400, scale: 1, tolerance: 2 }
@@ -21,11 +22,11 @@ fn segment_of(frames: [[i16; 3]], wheel: Glance? = none) -> Decoded {
 }
 
 fn events_in(segments: [Decoded], supply: Supply = usual) -> List<Event> {
-  meter = Voltmeter(supply, in_volts, 0, 1_000)
-  var readings = Readings(in_volts.rate), first = 0
+  meter = Voltmeter(supply, in_volts, whole_recording)
+  var readings = Readings(in_volts.rate), start = 0
   for segment in segments {
-    meter.join(edit readings, segment, first, meter.read(segment, first))
-    first += segment.samples.size / 3
+    meter.join(edit readings, segment, start, meter.read(segment, start))
+    start += segment.samples.size / 3
   }
 
   readings.timeline.finish()
