@@ -3,11 +3,13 @@ import io
 import ./decoding { Format }
 import ./demo
 import ./encoding
+import ./event_search { find_events }
 import ./file_format { FileReader }
 import ./options { Command, Decode, Demo, Encode, Events, Moments }
 import ./replacing { Output, check_stdout_apart, first_look }
 import ./settings { Settings, tolerance_for }
 import ./span { Span }
+import ./survey { survey }
 
 pub fn run(command: Command) {
   // Reading and printing can take hours, so a run looks at its output's name again after both.
@@ -65,21 +67,21 @@ fn decode(options: Decode) {
 fn list_moments(options: Moments) {
   check_stdout_apart(options.input.path())
   var file = FileReader(io.reader_or_stdin(options.input.path()))
-  io.write_stdout(decoding.survey(edit file, options.top).text())
+  io.write_stdout(survey(edit file, options.top).text())
 }
 
 fn list_events(options: Events) {
-  claim before decoding.find_events(coded, asked_for, _) {
+  claim before find_events(coded, asked_for, _) {
     asked_for.is_between(options.from, options.to, coded.settings.rate)
   }
 
   // A file that's refused prints nothing.
-  claim before io.write_stdout(_) { decoding.find_events returned _ }
+  claim before io.write_stdout(_) { find_events returned _ }
 
   check_stdout_apart(options.input.path())
   var file = FileReader(io.reader_or_stdin(options.input.path()))
   span = Span.between(options.from, options.to, file.settings.rate)
-  findings = decoding.find_events(edit file, span, options.supply)
+  findings = find_events(edit file, span, options.supply)
 
   // The engineer mustn't think that this file was judged like the others.
   used = options.supply.margin_for(file.settings)
