@@ -1,12 +1,12 @@
-// Fits a wheel and its shape to one block, in fixed point. It looks at the misses, which are what's
-// left of the samples after the prediction, from a frame that rotates with the wheel. Noise
-// averages out there, while a slip of the wheel or an error in a term stands still and can be read
-// off.
-import ./angles { Angle, cosine, cosine_bits, direction, nearest_spoke, sine }
+// Fits a wheel and its shape to one block, in fixed point. It works from the misses, which are
+// what's left of the samples after the prediction.
+import ./angles { Angle, direction }
 import ./changes { Changes, TermChange }
+import ./rounding { rounded_div }
 import ./samples { is_within, wire_count }
 import ./settings { Tolerance }
 import ./shape { Axis, Order, Sequence, Shape, Term, all_terms, max_order, size_term }
+import ./view { Misses, View }
 import ./wheel { Motion, Steer, Wheel }
 
 const max_rounds = 10
@@ -27,7 +27,7 @@ pub type Fit {
   pub readonly wheel: Wheel,
   shape: Shape,
   predicted: List<i16>,
-  misses: [List<i32>; wire_count],
+  misses: Misses,
   pub readonly energy: Int,
   pub readonly noise: Int,
   care: Care = :usual,
@@ -171,7 +171,7 @@ fn Fit.steer(edit self, coasted: Size) {
 
 // Returns how far the voltages are ahead of the wheel, over some of the block's frames.
 fn Fit.slip(self, first: Size, frames: Size) -> Angle {
-  view = @view(1, first, frames)
+  view = View.of(@misses, @wheel, 1, first, frames)
   direction(@size() + view.amount(size_term), view.amount(Term { ..size_term, axis: :across }))
 }
 
@@ -218,7 +218,7 @@ fn Fit.has_aliased_terms(self) -> Bool {
 }
 
 fn Fit.wrong_terms(self, order: Order) -> List<TermChange> {
-  view = @view(order, 0, @frames())
+  view = View.of(@misses, @wheel, order, 0, @frames())
   threshold = @threshold()
   var wrong = List<TermChange>()
   for sequence in Sequence.all {
@@ -268,63 +268,4 @@ simd fn find_misses(block: [i16], predicted: [i16], edit misses: [i32]) -> Int {
   var energy = 0
   for miss in misses { energy += u32.wrap(miss *% miss) }
   energy
-}
-
-// The misses as seen from the frame that rotates with one order: each wire's sum of misses times
-// the cosine of that frame's angle, and times its sine.
-type View { frames: Size, cosines: [Int; wire_count], sines: [Int; wire_count] }
-
-// Frames are viewed this many at a time. It's half of the smallest block.
-const run = 32
-
-// A miss is below 2^16 and a cosine is at most 2^15, so their products never really wrap.
-simd fn Fit.view(self, order: Order, first: Size, frames: Size) -> View {
-  require frames % run == 0
-
-  var view = View { frames, cosines: [0; wire_count], sines: [0; wire_count] }
-  var wheel = copy @wheel
-  wheel.advance(first)
-  var motion = wheel.motion.times(order)
-  var cosines = [i32(0); run], sines = [i32(0); run]
-  for start in first..first + frames by run {
-    for k in 0..run {
-      spoke = nearest_spoke(motion.tick())
-      (cosines[k], sines[k]) = (cosine(spoke), sine(spoke))
-    }
-
-    for wire in 0..wire_count {
-      misses = @misses[wire][start..start + run]
-      var by_cosine = 0, by_sine = 0
-      for k, miss in misses {
-        by_cosine += miss *% cosines[k]
-        by_sine += miss *% sines[k]
-      }
-
-      view.cosines[wire] += by_cosine
-      view.sines[wire] += by_sine
-    }
-  }
-
-  view
-}
-
-// Returns how many counts of a term there are in the misses. The term has to be of the view's
-// order.
-fn View.amount(self, term: Term) -> Int {
-  var sum = 0
-  for wire in 0..wire_count {
-    lead = term.lead(wire)
-    sum += (@cosines[wire] >> cosine_bits) * cosine(lead)
-      - (@sines[wire] >> cosine_bits) * sine(lead)
-  }
-
-  // The mean square of a wave is a half, unless it's a constant.
-  gain = if term.order == 0 { 1 } else { 2 }
-  rounded_div(gain * sum, (@frames * wire_count) << cosine_bits)
-}
-
-fn rounded_div(number: Int, divisor: Int) -> Int {
-  require divisor > 0
-
-  number.floor_div(divisor) + Int(2 * number.floor_mod(divisor) >= divisor)
 }
