@@ -1,36 +1,37 @@
 // Fits a wheel and its shape to one block, in fixed point. It works from the misses, which are
 // what's left of the samples after the prediction.
-import ./angles { Angle, direction }
+part refit
+
+import ./angles { Angle, direction, quarter_turn }
 import ./changes { Changes, TermChange }
 import ./rounding { rounded_div }
 import ./samples { is_within, wire_count }
-import ./settings { Tolerance }
+import ./settings { Rate, Tolerance }
 import ./shape { Axis, Order, Sequence, Shape, Term, all_terms, max_order, size_term }
+import ./turns { can_track }
 import ./view { Misses, View }
 import ./wheel { Motion, Steer, Wheel }
 
 const max_rounds = 10
 
 // A measurement is ignored unless it's over `confidence` times its standard error, and over the
-// tolerance divided by `fineness`. A refit can afford to heed more, since it's thrown away unless
-// it beats the usual fit.
-table Care | confidence: Int | fineness: Int {
-  usual    | 4               | 16
-  refit    | 2               | 32
-}
+// tolerance divided by `fineness`.
+type Care { confidence: Int, fineness: Int }
+
+const usual_care = Care { confidence: 4, fineness: 16 }
 
 // `energy` is the sum of the squares of the misses. `noise` is the energy that was left when every
 // term was last tried in vain, so it's the part that no change can be expected to remove.
 pub type Fit {
   block: [i16],
   tolerance: Tolerance,
-  pub readonly wheel: Wheel,
+  wheel: Wheel,
   shape: Shape,
   predicted: List<i16>,
   misses: Misses,
-  pub readonly energy: Int,
+  energy: Int,
   pub readonly noise: Int,
-  care: Care = :usual,
+  care: Care = usual_care,
   steered: Steer = Steer {},
   terms: List<TermChange> = [],
 }
@@ -58,7 +59,12 @@ pub fn Fit.changes(self) -> Changes {
 // Whether the wheel describes the block: the misses have under an eighth of the wheel's energy.
 // Voltages that the logger clips flat can drive the size up without end, and past what a shape can
 // draw.
-pub fn Fit.holds(self) -> Bool { @size() < 1 << 16 and 8 * @energy < @wheel_energy() }
+fn Fit.holds(self) -> Bool { @size() < 1 << 16 and 8 * @energy < @wheel_energy() }
+
+// Whether it holds, at a speed that can be followed. The block has to be a whole one.
+pub fn Fit.is_tracking(self) -> Bool {
+  @holds() and can_track(@wheel.motion.speed / (quarter_turn / @frames()))
+}
 
 // Makes the likeliest and cheapest changes first, and stops once only noise is left.
 // `coasted` is how many frames the wheel has run since it was last steered.
@@ -84,42 +90,6 @@ pub fn Fit.settle(edit self, coasted: Size) {
   @noise = if @terms.is_empty() { @energy } else { min(@noise, @energy) }
 }
 
-// `settle` takes the misses for noise unless some term stands out from them. None does if many are
-// wrong at once, so a fit that still needs corrections may be stuck. So may one with ripples that
-// were found at a lower speed and are now aliased, since `settle` leaves those as they are.
-pub fn Fit.may_be_stuck(self) -> Bool {
-  not is_within(@predicted, @block, @tolerance) or @has_aliased_terms()
-}
-
-// Keeps only the wheel and its size, and finds the rest of the shape again.
-pub fn Fit.refit(edit self) {
-  for term in all_terms {
-    value = @shape.value(term)
-    if value != 0 and term != size_term { @change_term(TermChange { term, amount: i32(-value) }) }
-  }
-
-  (@noise, @care) = (0, :refit)
-  @redraw()
-
-  // Offsets and imbalance come back first, or they'd be taken for a slip of the wheel.
-  _ = @reshape(0, 1)
-  @settle(coasted: 0)
-  @terms.retain(change => change.amount != 0)
-}
-
-pub fn Fit.beats(self, other: Fit) -> Bool {
-  // Fitting terms to pure noise would seldom take away half of its energy.
-  if 2 * @energy < other.energy { return true }
-
-  // A fault can leave many terms that are each too small to change, but add up.
-  if @energy < other.energy and 3 * @terms_in_use() < other.terms_in_use() { return true }
-
-  // An aliased ripple that has ended can be hidden by a slower one, which then has to change in
-  // every block to keep up. So aliased terms are only kept if they do some good.
-  other.has_aliased_terms() and @energy <= other.energy + @leeway(other.energy)
-}
-
-fn Fit.terms_in_use(self) -> Int { all_terms.count(term => @shape.value(term) != 0) }
 fn Fit.frames(self) -> Size { @block.size / wire_count }
 fn Fit.size(self) -> Int { @shape.value(size_term) }
 fn Fit.wheel_energy(self) -> Int { max(@size(), 0).pow(2) * @block.size / 2 }
@@ -211,10 +181,6 @@ fn Fit.reshape(edit self, lowest: Order, highest: Order) -> Bool {
 // A ripple that makes half a turn or more between two frames looks like a slower one.
 fn Fit.is_aliased(self, order: Order) -> Bool {
   order * (@wheel.motion.speed >> 32).abs() >= 1 << 31
-}
-
-fn Fit.has_aliased_terms(self) -> Bool {
-  all_terms.any(term => @shape.value(term) != 0 and @is_aliased(term.order))
 }
 
 fn Fit.wrong_terms(self, order: Order) -> List<TermChange> {

@@ -2,7 +2,7 @@
 // make up whatever it gets wrong, so a poor choice here costs bytes and never accuracy.
 import ./angles { quarter_turn }
 import ./changes { Changes, Levels }
-import ./fit { Fit }
+import ./fit { Fit, Refitter }
 import ./model { Model }
 import ./samples { wire_count }
 import ./settings { Rate, Tolerance }
@@ -10,29 +10,17 @@ import ./shape { Shape, size_term }
 import ./turns
 import ./wheel { BlockBits, Precision, Steer, Wheel }
 
-// The quarter turns that a wheel may make in a block and still be tracked. With less than a whole
-// turn, its terms can't be told apart. The upper limit keeps a steer within 32 bits.
-const fewest_quarters = 4
-const most_quarters = 256
-
-// Refitting is slow, so it's done at most once a second. Misses that are about as small as any so
-// far are probably the logger's noise, so they wait this many seconds.
-const seconds_between_quiet_refits = 3
-
-// `steered_at` is the frame of the last steer, and `refitted_at` that of the last refit. `noise` is
-// what the last fit couldn't explain, and `least_energy` is the least that any fit has left.
+// `steered_at` is the frame of the last steer, and `noise` is what the last fit couldn't explain.
 pub type Tracker {
   tolerance: Tolerance,
-  rate: Rate,
   block_bits: BlockBits,
+  refitter: Refitter,
   steered_at: Size = 0,
-  refitted_at: Size? = none,
   noise: Int = 0,
-  least_energy: Int = Int.max_value(),
 }
 
 pub fn Tracker.new(tolerance: Tolerance, rate: Rate, block_bits: BlockBits) -> Tracker {
-  Tracker { tolerance, rate, block_bits }
+  Tracker { tolerance, block_bits, refitter: Refitter(rate) }
 }
 
 // A wheel this small can stay within the tolerance of voltages that turn at another speed, or not
@@ -66,7 +54,10 @@ fn Tracker.follow(edit self, wheel: Wheel, shape: Shape, block: [i16], frame: Si
 
   var fit = Fit(block, steerable, shape, @tolerance, @noise)
   fit.settle(coasted: frame - @steered_at)
-  Changes { ..try @accept(fit, frame), precision }
+  if not fit.is_tracking() { return none }
+
+  @refitter.improve(edit fit, frame)
+  Changes { ..@adopt(fit, frame), precision }
 }
 
 // Looks for a wheel, starting from a rough count of its turns. Returns none if there isn't one.
@@ -90,7 +81,7 @@ fn Tracker.lock_at(
   block: [i16],
   frame: Size,
 ) -> Changes? {
-  if not can_track(quarters) { return none }
+  if not turns.can_track(quarters) { return none }
 
   precision = precision_for(spread.reach, @tolerance)
   var wheel = Wheel(precision, @block_bits)
@@ -99,39 +90,20 @@ fn Tracker.lock_at(
 
   var fit = Fit(block, wheel, Shape(), @tolerance, noise: 0)
   fit.settle(coasted: 0)
-  changes = try @accept(fit, frame)
+  if not fit.is_tracking() { return none }
+
+  @refitter.improve(edit fit, frame)
+  changes = @adopt(fit, frame)
   Changes { switch: :to_wheel(precision), steer: spin_up.plus(changes.steer), terms: changes.terms }
 }
 
-fn Tracker.accept(edit self, take fit: Fit, frame: Size) -> Changes? {
-  if not @is_tracking(fit) { return none }
-
-  // A fit starts from the last one, so without this a bad one could last for the whole segment.
-  if @is_refit_due(fit, frame) and fit.may_be_stuck() {
-    @refitted_at = frame
-    var fresh = copy fit
-    fresh.refit()
-    if @is_tracking(fresh) and fresh.beats(fit) { fit = fresh }
-  }
-
+// Returns a fit's changes, and keeps what the next block's fit needs to know of it.
+fn Tracker.adopt(edit self, fit: Fit, frame: Size) -> Changes {
   changes = fit.changes()
   if changes.has_steer() { @steered_at = frame }
   @noise = fit.noise
-  @least_energy = min(@least_energy, fit.energy)
   changes
 }
-
-fn Tracker.is_tracking(self, fit: Fit) -> Bool {
-  fit.holds() and can_track(fit.wheel.motion.speed / (quarter_turn >> @block_bits))
-}
-
-fn Tracker.is_refit_due(self, fit: Fit, frame: Size) -> Bool {
-  last = @refitted_at else return true
-  seconds = if fit.energy / 2 > @least_energy { 1 } else { seconds_between_quiet_refits }
-  frame - last >= seconds * @rate
-}
-
-fn can_track(quarters: Int) -> Bool { fewest_quarters <= quarters.abs() <= most_quarters }
 
 // Chooses a notch that moves a voltage by at most about a third of the tolerance.
 fn precision_for(size: Int, tolerance: Tolerance) -> Precision {

@@ -2,6 +2,13 @@
 import ./changes { Levels }
 import ./samples { wire_count }
 
+// The quarter turns that a wheel may make in a block and still be tracked. With less than a whole
+// turn, its terms can't be told apart. The upper limit keeps a steer within 32 bits.
+const fewest_quarters = 4
+const most_quarters = 256
+
+pub fn can_track(quarters: Int) -> Bool { fewest_quarters <= quarters.abs() <= most_quarters }
+
 // Counts the frames' moves from one quadrant of the plane to the next. Moves backward count as
 // negative, so jitter cancels out, and swapped wires are tracked too.
 pub fn count_quarters(block: [i16], means: Levels) -> Int {
