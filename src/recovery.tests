@@ -1,31 +1,34 @@
 // Steady running costs almost nothing, whatever its shape is and whatever came before it.
 import math { tau }
 import random { Rng }
+import ./generator { Generator, Waveform }
 import ./moments { Ledger }
 import ./segment { BlockLog }
 import ./settings { Rate, Settings }
 
 const peak = 16_263.0
 
-// `voltage` is given the time, a wire and that wire's angle in radians, and returns counts.
-fn record(
-  seconds: Size,
-  rate: Rate,
-  hertz_at: fn(F64) -> F64,
-  voltage: fn(F64, Size, F64) -> F64,
-) -> List<i16> {
-  var samples = List<i16>(), turns = 0.0
-  for frame in 0..seconds * rate {
-    time = F64(frame) / F64(rate)
-    for wire in 0..3 {
-      counts = voltage(time, wire, tau * (turns - F64(wire) / 3.0))
-      samples.push(i16(counts.round().to_int_clamped(-32_768, 32_767)))
-    }
+// `share` is of the peak, and `lead` is in radians.
+type Ripple { order: F64, share: F64, lead: F64 = 0.0 }
 
-    turns += hertz_at(time) / F64(rate)
+// `chop` is the share that's taken off the later part of each half cycle.
+type Wave {
+  hertz: F64 = 50.0,
+  peaks: [F64; 3] = [peak; 3],
+  offsets: [F64; 3] = [0.0; 3],
+  ripples: List<Ripple> = [],
+  chop: F64 = 0.0,
+  noise: F64 = 0.0,
+}
+
+Wave is Waveform {
+  fn speed(self) -> F64 { @hertz }
+
+  fn voltage(self, wire: Size, angle: F64, edit rng: Rng) -> F64 {
+    rippled = angle.sin() + @ripples.sum(it => it.share * (it.order * angle + it.lead).sin())
+    kept = if (2.0 * angle).sin() < 0.0 { 1.0 - @chop } else { 1.0 }
+    @peaks[wire] * rippled * kept + @offsets[wire] + @noise * rng.normal()
   }
-
-  samples
 }
 
 // What a recording takes at an error of 2 V.
@@ -60,20 +63,18 @@ fn Costs.first_moment(self) -> Size {
   ledger.moments()[0].index
 }
 
-fn rectifier(angle: F64) -> F64 {
-  [5.0, 7.0, 11.0, 13.0, 17.0].map(order => 0.25 / order * (order * angle).sin()).sum()
+fn third_and_fifth(third: F64, fifth: F64) -> List<Ripple> {
+  [Ripple { order: 3.0, share: third }, Ripple { order: 5.0, share: fifth }]
 }
 
-fn usual_ripples(angle: F64) -> F64 { 0.02 * (3.0 * angle).sin() + 0.03 * (5.0 * angle).sin() }
-
 test "healthy running is cheap after a rough load has slowed the generator" {
-  samples = record(
-    130,
-    2_000,
-    time => 60.0 - 2.0 * min(time - 5.0, 11.0 - time).clamp(0.0, 1.0),
-    (time, _, angle) => peak
-      * (angle.sin() + if 5.0 <= time < 12.0 { rectifier(angle) } else { 0.0 }),
-  )
+  rectifier = [5.0, 7.0, 11.0, 13.0, 17.0].map(order => Ripple { order, share: 0.25 / order })
+  var generator = Generator(2_000, turns: 0.0)
+  samples = generator.record(130 * 2_000, time => Wave {
+    hertz: 60.0 - 2.0 * min(time - 5.0, 11.0 - time).clamp(0.0, 1.0),
+    ripples: if 5.0 <= time < 12.0 { rectifier } else { [] },
+  })
+
   costs = Costs(samples, 2_000)
   expect costs.total() < 20_000
   expect costs.from(17).all(bytes => bytes <= 100)
@@ -81,16 +82,15 @@ test "healthy running is cheap after a rough load has slowed the generator" {
 }
 
 test "healthy running is cheap after a short fault" {
-  samples = record(
-    250,
-    1_000,
-    _ => 50.0,
-    (time, wire, angle) => {
-      if not 1.056 <= time < 1.356 { return peak * (angle.sin() + usual_ripples(angle)) }
-      faulty = peak * [1.0, 0.3, 1.0][wire] * (angle.sin() + 10.0 * usual_ripples(angle))
-      faulty + [2_500.0, -750.0, 1_500.0][wire]
-    },
-  )
+  usual = Wave { ripples: third_and_fifth(0.02, 0.03) }
+  faulty = Wave {
+    peaks: [peak, 0.3 * peak, peak],
+    offsets: [2_500.0, -750.0, 1_500.0],
+    ripples: third_and_fifth(0.2, 0.3),
+  }
+
+  var generator = Generator(1_000, turns: 0.0)
+  samples = generator.record(250_000, time => if 1.056 <= time < 1.356 { faulty } else { usual })
   costs = Costs(samples, 1_000)
   expect costs.total() < 20_000
   expect costs.from(6).all(bytes => bytes <= 100)
@@ -101,36 +101,18 @@ test "healthy running is cheap after a short fault" {
 }
 
 test "steady running is cheap with a dead wire and offset probes" {
-  samples = record(
-    600,
-    1_000,
-    _ => 50.0,
-    (_, wire, angle) => {
-      [peak, peak, 0.0][wire] * (angle.sin() + usual_ripples(angle)) + [500.0, -150.0, 300.0][wire]
-    },
-  )
+  lopsided = Wave {
+    peaks: [peak, peak, 0.0],
+    offsets: [500.0, -150.0, 300.0],
+    ripples: third_and_fifth(0.02, 0.03),
+  }
+
+  var generator = Generator(1_000, turns: 0.0)
+  samples = generator.record(600_000, _ => lopsided)
   expect Costs(samples, 1_000).total() < 10_000
 }
 
 fn uniform(edit rng: Rng, low: F64, high: F64) -> F64 { low + (high - low) * rng.float() }
-
-// `share` is of the peak, and `lead` is in radians.
-type Ripple { order: F64, share: F64, lead: F64 }
-
-// `chop` is the share that's taken off the later part of each half cycle.
-type Wave {
-  peaks: [F64; 3] = [peak; 3],
-  offsets: [F64; 3] = [0.0; 3],
-  ripples: List<Ripple> = [],
-  chop: F64 = 0.0,
-  noise: F64 = 0.0,
-}
-
-fn Wave.voltage(self, wire: Size, angle: F64, edit rng: Rng) -> F64 {
-  rippled = angle.sin() + @ripples.sum(it => it.share * (it.order * angle + it.lead).sin())
-  kept = if (2.0 * angle).sin() < 0.0 { 1.0 - @chop } else { 1.0 }
-  @peaks[wire] * rippled * kept + @offsets[wire] + @noise * rng.normal()
-}
 
 fn Wave.add_ripples(edit self, orders: [Int], most: F64, edit rng: Rng) {
   for order in orders {
@@ -141,18 +123,18 @@ fn Wave.add_ripples(edit self, orders: [Int], most: F64, edit rng: Rng) {
 
 // A generator and its logger in steady running, with up to two dead wires. It has no ripple above
 // half the rate, since those aren't modeled.
-type Plant { rate: Rate, hertz: F64, wave: Wave }
+type Plant { rate: Rate, wave: Wave }
 
 fn Plant.draw(edit rng: Rng) -> Plant {
   rates = [200, 300, 500, 600, 800, 1_000, 1_024, 1_200, 1_600, 2_000, 2_400, 2_560, 3_200, 4_000]
   rate = rates[rng.below(rates.size)]
   hertz = [50.0, 60.0][rng.below(2)] + [0.0, 0.05, 0.5][rng.below(3)] * uniform(edit rng, -1.0, 1.0)
-  var wave = Wave { noise: [0.0, 10.0][rng.below(2)] }
+  var wave = Wave { hertz, noise: [0.0, 10.0][rng.below(2)] }
   for _ in 0..rng.below(3) { wave.peaks[rng.below(3)] = 0.0 }
   for edit offset in wave.offsets { offset = uniform(edit rng, -700.0, 700.0) }
   orders = [3, 5, 7].filter(order => F64(2 * order) * (hertz + 1.0) < F64(rate))
   wave.add_ripples(orders, 0.15, edit rng)
-  Plant { rate, hertz, wave }
+  Plant { rate, wave }
 }
 
 // It's over when the fourth second is. Meanwhile the speed falls by up to `sag` of itself.
@@ -178,19 +160,14 @@ fn Disturbance.draw(usual: Wave, edit rng: Rng) -> Disturbance {
 }
 
 // Compares what follows a disturbance, from five seconds on, with the same samples coded alone.
-fn expect_recovery(plant: Plant, trouble: Disturbance, edit rng: Rng) {
-  samples = record(
-    14,
-    plant.rate,
-    time => {
-      depth = min(time - trouble.start, trouble.end - time).clamp(0.0, 1.0)
-      plant.hertz * (1.0 - trouble.sag * depth)
-    },
-    (time, wire, angle) => {
-      wave = if trouble.start <= time < trouble.end { trouble.wave } else { plant.wave }
-      wave.voltage(wire, angle, edit rng)
-    },
-  )
+fn expect_recovery(plant: Plant, trouble: Disturbance, rng: Rng) {
+  var generator = Generator(plant.rate, turns: 0.0, rng: rng)
+  samples = generator.record(14 * plant.rate, time => {
+    wave = if trouble.start <= time < trouble.end { trouble.wave } else { plant.wave }
+    depth = min(time - trouble.start, trouble.end - time).clamp(0.0, 1.0)
+    Wave { ..wave, hertz: plant.wave.hertz * (1.0 - trouble.sag * depth) }
+  })
+
   later = Costs(samples, plant.rate).from(9)
   alone = Costs(samples[3 * 4 * plant.rate..], plant.rate).from(5)
   expect later.all(bytes => bytes <= 100)
@@ -202,7 +179,7 @@ test "after any disturbance, steady running costs about what it would alone" (se
   for _ in 0..4 {
     plant = Plant.draw(edit rng)
     trouble = Disturbance.draw(plant.wave, edit rng)
-    expect_recovery(plant, trouble, edit rng)
+    expect_recovery(plant, trouble, rng)
   }
 }
 
@@ -211,12 +188,8 @@ test "any steady running costs almost nothing once it's locked onto" (seed: u32)
   var rng = random.new(seed)
   for _ in 0..4 {
     plant = Plant.draw(edit rng)
-    samples = record(
-      6,
-      plant.rate,
-      _ => plant.hertz,
-      (_, wire, angle) => plant.wave.voltage(wire, angle, edit rng),
-    )
+    var generator = Generator(plant.rate, turns: 0.0, rng: rng)
+    samples = generator.record(6 * plant.rate, _ => plant.wave)
     expect Costs(samples, plant.rate).from(1).sum() <= 5 * 15
   }
 }
@@ -229,8 +202,8 @@ test "the remains of a fault's ripples don't add to the cost of noise" {
   var faulty = copy usual
   faulty.add_ripples(List.filled_by(24, i => i + 2), 0.3, edit rng)
   expect_recovery(
-    Plant { rate: 8_000, hertz: 50.0, wave: usual },
+    Plant { rate: 8_000, wave: usual },
     Disturbance { start: 3.6, end: 3.9, sag: 0.0, wave: faulty },
-    edit rng,
+    rng,
   )
 }
