@@ -3,11 +3,8 @@
 import array
 import operator
 import os
-import subprocess
 
-
-def run(command):
-    return subprocess.check_output([os.environ["PROGRAM"], *command.split()], text=True)
+from helpers import run
 
 
 def samples(path):

@@ -1,14 +1,6 @@
 #!/usr/bin/env python3
 # Lists the events in the demo's ten minutes, and in two faults that the costliest moments miss.
-import array
-import math
-import os
-import subprocess
-
-
-def run(command):
-    return subprocess.check_output([os.environ["PROGRAM"], *command.split()], text=True)
-
+from helpers import OPTIONS, RATE, Running, record, run
 
 run("demo --out village.raw")
 run("encode village.raw village.3pw --rate 3200 --scale 0.02 --error 2")
@@ -77,28 +69,19 @@ start,lasted,kind,wires,worst,sure
 
 def events_in(seconds, running_at):
     """Codes a made-up recording, and returns its events as rows."""
-    recording, turns = array.array("h"), 0
-    for frame in range(seconds * 3200):
-        volts, hertz = running_at(frame / 3200)
-        peak = volts * math.sqrt(2) / 0.02
-        recording.extend(round(peak * math.sin(math.tau * (turns - w / 3))) for w in range(3))
-        turns += hertz / 3200
-
-    with open("made.raw", "wb") as file:
-        recording.tofile(file)
-    run("encode made.raw made.3pw --rate 3200 --scale 0.02 --error 2 --force")
+    run(f"encode - made.3pw {OPTIONS} --force", input=record(seconds * RATE, running_at))
     lines = run("events made.3pw --volts 230 --hz 50 --csv").splitlines()
     return [line.split(",") for line in lines[1:]]
 
 
 # A slow runaway to 290 V and 62 Hz passes 52.5 Hz at 25 s. It passes 251 V, which is the limit less
 # the error, at 42 s. A reading may be off by that error, which it gains in 4 s.
-fast, swell = events_in(120, lambda time: (230 + time / 2, 50 + time / 10))
+fast, swell = events_in(120, lambda time: Running([230 + time / 2] * 3, 50 + time / 10))
 assert fast[:4] == ["25.000", "95.000", "fast", "-"] and abs(float(fast[4]) - 61.95) < 0.06, fast
 assert 38 <= float(swell[0]) <= 46 and float(swell[0]) + float(swell[1]) > 119.98, swell
 assert (swell[2], swell[3], swell[5]) == ("swell", "ABC", "yes") and abs(float(swell[4]) - 290) <= 2
 
 # A dip of one cycle to 60 V lies across the end of the first segment, at 81.92 s.
-(dip,) = events_in(83, lambda time: (60 if 81.9099 < time < 81.9299 else 230, 50))
+(dip,) = events_in(83, lambda time: Running([60 if 81.9099 < time < 81.9299 else 230] * 3))
 assert dip[:4] + dip[5:] == ["81.900", "0.040", "dip", "ABC", "yes"], dip
 assert abs(float(dip[4]) - 60) <= 2, dip

@@ -5,10 +5,10 @@ import signal
 import subprocess
 import time
 
-program = os.environ["PROGRAM"]
-options = "--rate 3200 --scale 0.02 --error 2"
+from helpers import OPTIONS, PROGRAM
+
 subprocess.run(
-    f'head -c 600000000 /dev/zero | "$PROGRAM" encode - coded {options}', shell=True, check=True
+    f'head -c 600000000 /dev/zero | "$PROGRAM" encode - coded {OPTIONS}', shell=True, check=True
 )
 os.mkdir("folder")
 with open("coded", "rb") as file:
@@ -21,7 +21,7 @@ def expect_clean_stop(command, stop, older=b"an older file"):
 
     # A signal that's ignored here, as under nohup, would be ignored by the program too.
     signal.signal(stop, signal.SIG_DFL)
-    arguments = [program, *command.split(), "--force"]
+    arguments = [PROGRAM, *command.split(), "--force"]
     run = subprocess.Popen(arguments, stdin=subprocess.PIPE)
     while os.listdir("folder") == ["out"]:
         assert run.poll() is None, command
@@ -39,11 +39,11 @@ def expect_clean_stop(command, stop, older=b"an older file"):
 for stop in [signal.SIGINT, signal.SIGTERM, signal.SIGHUP]:
     expect_clean_stop("demo --out folder/out --minutes 600", stop)
     expect_clean_stop("decode coded folder/out --csv", stop)
-    expect_clean_stop(f"encode - folder/out {options}", stop, older=coded)
+    expect_clean_stop(f"encode - folder/out {OPTIONS}", stop, older=coded)
 
 # There's nothing to clean up when the output is a pipe, and closing it ends the run quietly.
 pipe = subprocess.PIPE
-run = subprocess.Popen([program, "decode", "coded", "-"], stdout=pipe, stderr=pipe)
+run = subprocess.Popen([PROGRAM, "decode", "coded", "-"], stdout=pipe, stderr=pipe)
 run.stdout.close()
 assert run.stderr.read() == b""
 assert run.wait() != 0
