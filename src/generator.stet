@@ -23,7 +23,7 @@ pub data Running {
 pub Running is Waveform {
   fn speed(self) -> F64 { @hertz }
 
-  fn voltage(self, wire: Size, radians: F64, edit rng: Rng) -> F64 {
+  inline fn voltage(self, wire: Size, radians: F64, edit rng: Rng) -> F64 {
     wave = radians.sin()
       + @third * (3.0 * radians + 0.4).sin()
       + @fifth * (5.0 * radians + 2.0).sin()
