@@ -13,6 +13,7 @@ import ./machine {
 test "bad input is refused, and leaves no output" with scenarios {
   with_recording(100, () => {
     expect run_command("decode raw restored") == refusal("that isn't a coded recording")
+    expect run_command("moments raw") == refusal("that isn't a coded recording")
     expect run_command("decode x restored") == refusal("\"x\": no such file or folder")
     expect run_command("encode x coded --rate 800 --scale 1 --error 1")
       == refusal("\"x\": no such file or folder")

@@ -141,3 +141,21 @@ test "a margin that's under the file's error gives way to it, and the run says s
     expect run_command("{command} --margin 0") == CommandResult { ..usual, stderr }
   })
 }
+
+test "a margin gives way to the error in whole counts, not to the one asked for" with scenarios {
+  with_machine(() => {
+    write_file("u.raw", "ZZZZZZ".repeat(8) + "ZZZZQQ".repeat(4) + "ZZZZZZ".repeat(8))
+    expect run_command("encode u.raw u.3pw --rate 8 --scale 0.01 --error 2.009 --top 0").stdout
+      == """
+        Length:   0:00:02.500, 20 samples on each wire
+        Size:     64 bytes, from 120
+        Error:    at most 2 V
+        Tracking: lost 0 times, 0:00:02.500 coded directly
+
+        """
+    expect run_command("events u.3pw --volts 230 --hz 2 --margin 1 --csv") == CommandResult {
+      stdout: "{csv_heading}1.000,0.500,dip,C,208.5,maybe\n",
+      stderr: "threephase: --margin is under the file's error, so 2 V was used\n",
+    }
+  })
+}

@@ -101,3 +101,29 @@ test "a recording of one byte is kept" with scenarios {
     expect run_command("decode coded -") == CommandResult { stdout: "A" }
   })
 }
+
+test "an error of under one count is exact, and a span may end between frames" with scenarios {
+  report = """
+    Length:   0:00:01.666, 5 samples on each wire
+    Size:     83 bytes, from 30
+    Error:    at most 0 V
+    Tracking: lost 0 times, 0:00:01.666 coded directly
+
+    """
+  moments = """
+           Time  Bytes  Hz  Volts  Imbalance  Recorded
+    0:00:00.000     49  -   -      -          direct coding
+
+    """
+  with_machine(() => {
+    write_file("t.raw", "A0B1C2!~ @z05P0001ZZAAzz9a8b7c")
+    expect run_command("encode t.raw t.3pw --rate 3 --scale 0.02 --error 0.019 --top 0")
+      == CommandResult { stdout: report }
+    expect run_command("moments t.3pw") == CommandResult { stdout: "{report}\n{moments}" }
+
+    csv = "seconds,a,b,c\n0.333333333,645.78,328.32,248.2\n0.666666666,410.66,246.72,251.84\n"
+    expect run_command("decode t.3pw - --csv --from 0.001 --to 1") == CommandResult { stdout: csv }
+    expect run_command("decode t.3pw - --from 1.667")
+      == refusal("the recording ends at 0:00:01.666, so --from is too late")
+  })
+}
